@@ -1,0 +1,120 @@
+// The PID controller. It works in exact decimals, so that its rules hold with no tolerance.
+must not panic
+
+import ./units { Celsius, Percent, Power, Temperature, TickSeconds }
+
+pub type Mode = manual(Power) | automatic
+
+pub type Factor = Decimal(3)
+pub type Gain = Factor where 0 <= it <= 1000
+pub type MaxStep = Percent where 0 < it <= 100
+
+pub data Tuning {
+  kp: Gain,           // percent for each °C of error
+  ki: Gain,           // percent a minute for each °C of error
+  kd: Gain,           // percent for each °C a minute of warming
+  max_step: MaxStep,  // the most that the output may change in one tick
+  tick: TickSeconds,
+}
+
+// A part of the output, in percent. It has the places of a Gain times a Celsius, and more than the
+// output has, so that a small error still adds up.
+pub type Term = Decimal(6)
+pub type Integral = Term where 0 <= it <= 100
+
+pub type Controller {
+  pub readonly tuning: Tuning,
+  pub readonly output: Power,
+  // There's no integral term in manual mode, so there's none to wind up.
+  pub readonly integral: Integral?,
+  last_measured: Temperature,
+}
+  claim every method {
+    @tuning == old @tuning and -@tuning.max_step <= @output - old @output <= @tuning.max_step
+  }
+
+// A new controller is in manual mode, with the power off.
+pub fn Controller.new(tuning: Tuning, measured: Temperature) -> Controller {
+  claim result.tuning == tuning and result.output == 0 and result.integral is none
+
+  Controller { tuning, output: 0, integral: none, last_measured: measured }
+}
+
+// Works out the output for one tick.
+pub fn Controller.update(edit self, mode: Mode, setpoint: Temperature, measured: Temperature) {
+  claim (@integral is not none) == (mode is :automatic)
+
+  // The switch to automatic is bumpless.
+  claim if mode is :automatic and old @integral is none { @output == old @output }
+
+  // The integral term is frozen while the output is at the limit that it pushes toward.
+  claim if old @integral is some(before) and @integral is some(after) {
+    if (@output == 100 and measured < setpoint) or (@output == 0 and measured > setpoint) {
+      after == before
+    }
+  }
+
+  // It never grows while the kiln is too hot, or shrinks while it's too cold.
+  claim if old @integral is some(before) and @integral is some(after) {
+    (after <= before or measured < setpoint) and (after >= before or measured > setpoint)
+  }
+
+  // A manual power is reached as fast as the step allows, and is never overshot.
+  claim if mode is :manual(power) {
+    @output == power
+      or (@output < power and @output == old @output + @tuning.max_step)
+      or (@output > power and @output == old @output - @tuning.max_step)
+  }
+
+  error = setpoint - measured
+  feedback = @tuning.proportional(error) + @tuning.derivative(measured - @last_measured)
+  @last_measured = measured
+
+  match (mode, @integral) {
+    (:manual(power), _) => {
+      @output = step_toward(@output, power, @tuning.max_step)
+      @integral = none
+    }
+    // The output stays as it is, and the integral term starts with what the other two leave of it.
+    (:automatic, none) => @integral = limit_integral(as_term(@output) - feedback)
+    (:automatic, some(integral)) => {
+      demand = as_percent(feedback + integral)
+      @output = step_toward(@output, demand.clamp(0, 100), @tuning.max_step)
+      if not is_held_back(@output, demand, error) {
+        @integral = limit_integral(integral + @tuning.integral_change(error))
+      }
+    }
+  }
+}
+
+fn step_toward(output: Power, target: Power, max_step: MaxStep) -> Power {
+  if target > output { min(target, output + max_step) } else { max(target, output - max_step) }
+}
+
+// Whether a limit or the step keeps the output from going the way that the error pushes it.
+fn is_held_back(output: Power, demand: Percent, error: Celsius) -> Bool {
+  if error > 0 { output == 100 or output < demand } else { output == 0 or output > demand }
+}
+
+// A switch to automatic far from the setpoint would otherwise leave an integral term of many times
+// full power, which would take hours to unwind.
+fn limit_integral(term: Term) -> Integral { term.clamp(0, 100) }
+
+// The difference between two temperatures.
+type Difference = Celsius where -2000 <= it <= 2000
+
+fn Tuning.proportional(self, error: Difference) -> Term { Term.units(@kp.units * error.units) }
+
+fn Tuning.integral_change(self, error: Difference) -> Term {
+  Term.units(@ki.units * error.units * @tick / 60)
+}
+
+// This acts on the temperature and not on the error, so a jump in the setpoint gives it no kick.
+fn Tuning.derivative(self, warming: Difference) -> Term {
+  Term.units(-@kd.units * warming.units * 60 / @tick)
+}
+
+const term_units_per_percent_unit = 10_000
+
+fn as_term(power: Power) -> Term { Term.units(power.units * term_units_per_percent_unit) }
+fn as_percent(term: Term) -> Percent { Percent.units(term.units / term_units_per_percent_unit) }

@@ -1,0 +1,66 @@
+const usual = Tuning { kp: 2, ki: 0.5, kd: 0, max_step: 5, tick: 60 }
+
+// Returns a controller that has just taken over from a manual power, at its setpoint of 500 °C.
+fn settled_at(power: Power, tuning: Tuning = usual) -> Controller {
+  var controller = Controller.new(tuning, 500)
+  while controller.output != power { controller.update(:manual(power), 500, 500) }
+  controller.update(:automatic, 500, 500)
+  controller
+}
+
+test "a manual power is reached a step at a time" {
+  var controller = Controller.new(usual, 20), outputs = List<Power>()
+  powers: List<Power> = [12, 12, 12, 12, 0, 0, 0]
+  for power in powers {
+    controller.update(:manual(power), 20, 20)
+    outputs.push(controller.output)
+  }
+
+  expect outputs == [5, 10, 12, 12, 7, 2, 0]
+}
+
+test "the output is the sum of the three terms" {
+  var controller = settled_at(40, Tuning { kp: 2, ki: 0.5, kd: 3, max_step: 100, tick: 30 })
+
+  // The error is 4 °C, and the kiln is warming by 2 °C a minute.
+  controller.update(:automatic, 505, 501)
+  expect controller.output == 42 and controller.integral == 41
+  controller.update(:automatic, 505, 501)
+  expect controller.output == 49 and controller.integral == 42
+  controller.update(:automatic, 499, 501)
+  expect controller.output == 38 and controller.integral == 41.5
+}
+
+test "the integral term is frozen on the way to a limit, and at it" {
+  (setpoint, limit): (Temperature, Power) = each((600, 100), (400, 0))
+  var controller = settled_at(40)
+  for _ in 0..100 { controller.update(:automatic, setpoint, 500) }
+  expect controller.output == limit and controller.integral == 40
+}
+
+test "the integral term moves at a limit that it pushes away from" {
+  var controller = settled_at(100, Tuning { ..usual, kd: 10 })
+
+  // The kiln is too hot, but is cooling so fast that the output stays at full.
+  controller.last_measured = 510
+  controller.update(:automatic, 500, 502)
+  expect controller.output == 100 and controller.integral == 99
+}
+
+test "the switch to automatic keeps the output, and not the power that was asked for" {
+  var controller = Controller.new(usual, 20)
+  for _ in 0..3 { controller.update(:manual(80), 900, 20) }
+  controller.update(:automatic, 900, 20)
+  expect controller.output == 15 and controller.integral == 0
+  controller.update(:automatic, 900, 20)
+  expect controller.output == 20
+}
+
+test "near the setpoint, the tick after the switch has no bump either" {
+  var controller = settled_at(40)
+  controller.update(:manual(40), 510, 500)
+  for _ in 0..2 {
+    controller.update(:automatic, 510, 500)
+    expect controller.output == 40
+  }
+}
