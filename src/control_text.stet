@@ -1,0 +1,36 @@
+// What the two control files have in common: lines of words, comments, and ways to be wrong.
+must only panic explicitly
+
+pub table Problem | message: LogLine {
+  not_utf8        | "it isn't UTF-8 text"
+  empty           | "it has no instructions"
+  unknown_mode    | "expected 'auto', or a power as in 'manual 40'"
+  second_mode     | "the mode was already given"
+  bad_power       | "the power has to be from 0 to 100, with at most two decimals"
+}
+
+// Why a file can't be used. `line` is none if the problem is with the whole file.
+pub data Rejection { problem: Problem, line: Line? = none }
+
+// A line that has an instruction, without its comment.
+pub data Line { number: Int, text: Text }
+
+pub fn Line.words(self) -> List<Text> { @text.words().map(word => word.lower_ascii()) }
+pub fn Line.rejection(self, problem: Problem) -> Rejection { Rejection { problem, line: self } }
+
+const byte_order_mark = "\u{feff}"
+
+// Returns the lines that aren't blank or comments, and fails if there are none.
+pub fn instructions(contents: [u8]) -> List<Line> {
+  claim if succeeds { result.size > 0 }
+
+  text = contents.utf8() else fail Rejection { problem: :not_utf8 }
+  var lines = List<Line>()
+  for index, line in text.trim_prefix(byte_order_mark).lines() {
+    instruction = line.cut('#').0.trim()
+    if not instruction.is_empty() { lines.push(Line { number: index + 1, text: instruction }) }
+  }
+
+  if lines.is_empty() { fail Rejection { problem: :empty } }
+  lines
+}

@@ -1,0 +1,18 @@
+test "comments and blank lines are left out, but still count as lines" {
+  expect instructions("# bisque\n\n  one two  # why\nthree")
+    == [Line { number: 3, text: "one two" }, Line { number: 4, text: "three" }]
+}
+
+test "a file from a Windows editor reads the same" {
+  expect instructions("\u{feff}one\r\ntwo\r\n") == instructions("one\ntwo\n")
+}
+
+test "words are in lower case, however they're spaced" {
+  expect Line { number: 1, text: "Manual \t 40" }.words() == ["manual", "40"]
+}
+
+test "a file with no instructions is rejected" {
+  expect instructions(each("", " \n\n", "# auto\n")) fails Rejection { problem: :empty, .. }
+}
+
+expect instructions([0xff, 0xfe]) fails Rejection { problem: :not_utf8, .. }

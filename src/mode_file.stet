@@ -1,0 +1,29 @@
+// The mode file has one instruction: `auto`, or `manual` and a power in percent.
+must only panic explicitly
+
+import ./control_text { Line }
+import ./pid { Mode }
+import ./units { Percent, Power }
+
+pub fn parse(contents: [u8]) -> Mode {
+  lines = control_text.instructions(contents)
+  mode = parse_line(lines[0])
+  if lines.get(1) is some(extra) { fail extra.rejection(:second_mode) }
+  mode
+}
+
+fn parse_line(line: Line) -> Mode {
+  match line.words() {
+    ["auto"] | ["automatic"] => :automatic
+    ["manual", power] => :manual(parse_power(power) else fail line.rejection(:bad_power))
+    else => fail line.rejection(:unknown_mode)
+  }
+}
+
+fn parse_power(word: Str) -> Power? {
+  number = word.trim_suffix("%")
+
+  // `read` also takes signs and exponents, and would make 10% of the typo 1e1.
+  if not number.bytes.all(byte => byte.is_digit() or byte == '.') { return none }
+  Power.of(try Percent.read(number))
+}
