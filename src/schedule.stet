@@ -1,0 +1,91 @@
+// A firing schedule, and the setpoint that it has reached.
+must not panic
+
+import ./units { Celsius, Temperature }
+
+// These are whole numbers, as on a real kiln's keypad.
+pub type Degrees = Int where 0 <= it <= 1400
+pub type DegreesPerHour = Int where 1 <= it <= 9999
+
+pub type Step =
+  | ramp(target: Degrees, rate: DegreesPerHour)
+  | jump(target: Degrees)
+  | hold(seconds: Size)
+
+// The setpoint is kept in 3600ths of a degree. In each second a ramp then moves by exactly its
+// hourly rate, so it never drifts.
+const parts_per_degree = 3600
+type Level = Int where 0 <= it <= 1400 * parts_per_degree
+
+pub type Schedule {
+  pub readonly steps: List<Step>,
+  pub readonly steps_done: Size,
+  seconds_held: Size,
+  level: Level,
+}
+  claim @steps_done <= @steps.size
+
+pub fn Schedule.new(start: Degrees) -> Schedule {
+  Schedule { steps: [], steps_done: 0, seconds_held: 0, level: start * parts_per_degree }
+}
+
+pub fn Schedule.setpoint(self) -> Temperature { Celsius.units(@level * 1000 / parts_per_degree) }
+
+// The number of the step that's under way, counting from 1, or none if they're all done.
+pub fn Schedule.step_number(self) -> Int? {
+  if @steps_done < @steps.size { @steps_done + 1 } else { none }
+}
+
+// Swaps in an edited schedule. The firing keeps its place, unless a step that's already done has
+// changed, and then it goes back to the first such step.
+pub fn Schedule.replace_steps(edit self, take steps: List<Step>) {
+  claim @steps == old steps
+  claim @setpoint() == (old self).setpoint()
+
+  // No step counts as done unless it really was.
+  claim @steps_done <= old @steps_done
+  claim every i in 0..@steps_done { @steps[i] == (old @steps)[i] }
+
+  // Saving the same schedule again changes nothing.
+  claim if old steps == old @steps { self == old self }
+
+  var kept = 0
+  while kept < @steps_done and kept < steps.size and steps[kept] == @steps[kept] { kept += 1 }
+  if kept < @steps_done { @seconds_held = 0 }
+  @steps_done = kept
+  @steps = steps
+}
+
+pub fn Schedule.advance_one_second(edit self) {
+  claim @steps == old @steps
+
+  // A ramp never passes its target or goes faster than its rate, and a hold or the end of the
+  // schedule leaves the setpoint where it is.
+  claim match @steps.get(old @steps_done) {
+    some(:ramp(target, rate)) => is_between(@level, old @level, target * parts_per_degree)
+      and -rate <= @level - old @level <= rate
+    some(:jump(target)) => @level == target * parts_per_degree
+    some(:hold(_)) | none => @level == old @level
+  }
+
+  step = @steps.get(@steps_done) else return
+  is_done = match step {
+    :ramp(target, rate) => {
+      goal = target * parts_per_degree
+      @level = if goal > @level { min(goal, @level + rate) } else { max(goal, @level - rate) }
+      @level == goal
+    }
+    :jump(target) => {
+      @level = target * parts_per_degree
+      true
+    }
+    :hold(seconds) => @seconds_held + 1 >= seconds
+  }
+
+  @seconds_held = if step is :hold(_) and not is_done { @seconds_held + 1 } else { 0 }
+  if is_done { @steps_done += 1 }
+}
+
+spec fn is_between(level: Int, one_end: Int, other_end: Int) -> Bool {
+  one_end <= level <= other_end or other_end <= level <= one_end
+}

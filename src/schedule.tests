@@ -1,0 +1,71 @@
+fn started(steps: List<Step>) -> Schedule {
+  var schedule = Schedule.new(20)
+  schedule.replace_steps(steps)
+  schedule
+}
+
+// Runs the schedule on, and returns its setpoint and step.
+fn Schedule.after(edit self, time: Duration) -> (Temperature, Int?) {
+  for _ in 0..time.seconds() { @advance_one_second() }
+  (@setpoint(), @step_number())
+}
+
+const candling: List<Step> = [:ramp(80, 60), :hold(1800), :ramp(50, 120)]
+
+test "the setpoint ramps up, holds, ramps down and then stays" {
+  var schedule = started(candling)
+  expect schedule.after(30s) == (20.5, 1)
+  expect schedule.after(3570s) == (80, 2)
+  expect schedule.after(1799s) == (80, 2)
+  expect schedule.after(1s) == (80, 3)
+  expect schedule.after(10m) == (60, 3)
+  expect schedule.after(5m) == (50, none)
+  expect schedule.after(1h) == (50, none)
+}
+
+test "a ramp covers exactly its rate in an hour" (rate: DegreesPerHour) {
+  var schedule = started([:ramp(1400, rate)])
+  expect schedule.after(1h).0 == Celsius(min(20 + rate, 1400))
+}
+
+test "a jump takes one second" {
+  var schedule = started([:jump(500), :hold(60)])
+  expect schedule.after(1s) == (500, 2)
+}
+
+test "an edit to the ramp that's under way goes on from the setpoint" {
+  var schedule = started(candling)
+  _ = schedule.after(30m)
+  schedule.replace_steps([:ramp(200, 600)])
+  expect schedule.after(1m) == (60, 1)
+}
+
+test "an edit to the hold that's under way counts the time already held" {
+  var schedule = started(candling)
+  _ = schedule.after(80m)
+  schedule.replace_steps([:ramp(80, 60), :hold(2700)])
+  expect schedule.after(24m) == (80, 2)
+  expect schedule.after(1m) == (80, none)
+}
+
+test "an edit to a later step doesn't disturb this one" {
+  var schedule = started(candling)
+  _ = schedule.after(80m)
+  schedule.replace_steps([:ramp(80, 60), :hold(1800), :ramp(600, 60)])
+  expect schedule.after(11m) == (81, 3)
+}
+
+test "an edit to a step that's done goes back to it, and later holds start over" {
+  var schedule = started(candling)
+  _ = schedule.after(80m)
+  schedule.replace_steps([:ramp(90, 60), :hold(1800)])
+  expect schedule.after(5m) == (85, 1)
+  expect schedule.after(34m) == (90, 2)
+}
+
+test "a step that's added to a finished schedule runs" {
+  var schedule = started(candling)
+  _ = schedule.after(3h)
+  schedule.replace_steps(candling + [:ramp(100, 60)])
+  expect schedule.after(1m) == (51, 4)
+}
