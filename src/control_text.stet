@@ -7,6 +7,10 @@ pub table Problem | message: LogLine {
   unknown_mode    | "expected 'auto', or a power as in 'manual 40'"
   second_mode     | "the mode was already given"
   bad_power       | "the power has to be from 0 to 100, with at most two decimals"
+  unknown_step    | "expected a step such as 'ramp to 600 at 150/h', 'hold 30m' or 'jump to 500'"
+  bad_target      | "the temperature has to be a whole number from 0 to 1400"
+  bad_rate        | "the rate has to be a whole number from 1 to 9999, and end in /h"
+  bad_hold        | "the time has to be whole seconds, with units as in 90s, 30m or 1h30m"
 }
 
 // Why a file can't be used. `line` is none if the problem is with the whole file.

@@ -1,0 +1,37 @@
+// The setpoint file has one step of the firing schedule on each line.
+must only panic explicitly
+
+import time
+import ./control_text { Line }
+import ./schedule { Degrees, DegreesPerHour, Step }
+
+pub fn parse(contents: [u8]) -> List<Step> {
+  control_text.instructions(contents).map(line => parse_step(line))
+}
+
+fn parse_step(line: Line) -> Step {
+  words = line.words()
+  match words {
+    ["ramp", "to", target, "at", rate] => :ramp(
+      parse_degrees(target) else fail line.rejection(:bad_target),
+      parse_rate(rate) else fail line.rejection(:bad_rate),
+    )
+    ["jump", "to", target] => :jump(parse_degrees(target) else fail line.rejection(:bad_target))
+    ["hold", ..] => :hold(parse_seconds(words[1..].join(" ")) else fail line.rejection(:bad_hold))
+    else => fail line.rejection(:unknown_step)
+  }
+}
+
+fn parse_degrees(word: Str) -> Degrees? { Degrees.of(try word.parse_digits(10)) }
+
+fn parse_rate(word: Str) -> DegreesPerHour? {
+  digits = try word.strip_suffix("/h")
+  DegreesPerHour.of(try digits.parse_digits(10))
+}
+
+// A part of a second is refused, since "30ms" is surely a slip for "30m".
+fn parse_seconds(text: Str) -> Size? {
+  length = try time.parse_duration(text)
+  if Duration.from_seconds(length.seconds()) != length { return none }
+  Size.of(length.seconds())
+}

@@ -1,0 +1,46 @@
+import ./control_text { Rejection }
+
+test "each kind of step is read" {
+  expect parse("# Bisque\nramp to 100 at 60/h\nHold 1h30m  # dry out\n\njump to 0\nhold 10 min\n")
+    == [:ramp(100, 60), :hold(5400), :jump(0), :hold(600)]
+}
+
+test "every ramp and hold reads back as it was written" (
+  target: Degrees,
+  rate: DegreesPerHour,
+  minutes: u16,
+) {
+  expect parse("ramp to {target} at {rate}/h\nhold {minutes}m\njump to {target}")
+    == [:ramp(target, rate), :hold(Int(minutes) * 60), :jump(target)]
+}
+
+// Returns what's wrong with a step that follows a good one.
+fn problem_with(step: Str) -> control_text.Problem? {
+  _ = parse("hold 1m\n{step}\n") catch rejection {
+    expect rejection.line == Line { number: 2, text: step }
+    return rejection.problem
+  }
+
+  none
+}
+
+test problem_with {
+  "ramp to 1400 at 9999/h"          => none
+  "rmap to 600 at 150/h"            => :unknown_step
+  "ramp to 600"                     => :unknown_step
+  "ramp to 600 at 150/h hold 5m"    => :unknown_step
+  "600"                             => :unknown_step
+  "ramp to 6oo at 150/h"            => :bad_target
+  "ramp to 1401 at 150/h"           => :bad_target
+  "jump to -5"                      => :bad_target
+  "jump to 99999999999999999999999" => :bad_target
+  "ramp to 600 at 0/h"              => :bad_rate
+  "ramp to 600 at 10000/h"          => :bad_rate
+  "ramp to 600 at 150"              => :bad_rate
+  "ramp to 600 at 2/m"              => :bad_rate
+  "hold"                            => :bad_hold
+  "hold 30"                         => :bad_hold
+  "hold 30ms"                       => :bad_hold
+  "hold -5m"                        => :bad_hold
+  "hold 99999999999999999999h"      => :bad_hold
+}
