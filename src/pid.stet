@@ -17,6 +17,9 @@ pub data Tuning {
   tick: TickSeconds,
 }
 
+// This suits the simulated kiln, from candling to cone 10.
+pub const default_tuning = Tuning { kp: 6, ki: 0.5, kd: 2, max_step: 5, tick: 10 }
+
 // A part of the output, in percent. It has the places of a Gain times a Celsius, and more than the
 // output has, so that a small error still adds up.
 pub type Term = Decimal(6)

@@ -1,0 +1,96 @@
+// The closed loop: a kiln, its controller, and the schedule and mode that are in force. It uses no
+// files and no clock.
+must only panic explicitly
+
+import ./kiln { Kiln, Readings }
+import ./mode_file
+import ./pid { Controller, Integral, Mode, Tuning }
+import ./schedule { Schedule }
+import ./setpoint_file
+import ./units { Power, Temperature }
+
+// The names of the cases are the names of the files.
+pub type ControlFile = setpoint | mode
+
+pub type Firing {
+  pub readonly elapsed: Duration,
+  pub readonly mode: Mode,
+  pub readonly schedule: Schedule,
+  controller: Controller,
+  kiln: Kiln,
+}
+  // Nothing that happens to a firing moves the power by more than the step.
+  claim every method {
+    @controller.tuning == old @controller.tuning
+      and (@controller.output - old @controller.output).abs() <= @controller.tuning.max_step
+  }
+
+// What one tick measured and decided.
+pub data Report { readings: Readings, setpoint: Temperature, output: Power, integral: Integral? }
+
+// A firing starts cold, in manual mode with the power off, until its files say otherwise.
+pub fn Firing.new(tuning: Tuning) -> Firing {
+  claim result.controller.tuning == tuning and result.controller.output == 0
+
+  cold = Kiln.new()
+  Firing {
+    elapsed: 0s,
+    mode: :manual(0),
+    schedule: Schedule.new(kiln.room_celsius),
+    controller: Controller.new(tuning, cold.readings().load),
+    kiln: cold,
+  }
+}
+
+// Puts a file's contents in force for the next tick, or fails with the reason not to.
+pub fn Firing.apply(edit self, file: ControlFile, contents: [u8]) {
+  // A file that doesn't parse is rejected, and a rejected file changes nothing at all.
+  claim if succeeds and file is :mode { @mode == mode_file.parse(contents) }
+  claim if succeeds and file is :setpoint { @schedule.steps == setpoint_file.parse(contents) }
+  claim if fails { identical(self, old self) }
+
+  // A file that parses is never refused, and changes only what it's about.
+  claim if file is :mode and mode_file.parse(contents) returns mode {
+    succeeds and identical(self, Firing { ..old self, mode })
+  }
+
+  claim if file is :setpoint and setpoint_file.parse(contents) returns steps {
+    succeeds
+      and @schedule.steps == steps
+      and identical(self, Firing { ..old self, schedule: @schedule })
+  }
+
+  match file {
+    :mode => @mode = mode_file.parse(contents)
+    :setpoint => @schedule.replace_steps(setpoint_file.parse(contents))
+  }
+}
+
+// Lets one tick go by at the last output, and then chooses the next. The thermocouple that the
+// controller follows is in the load.
+pub fn Firing.tick(edit self) -> Report {
+  claim result.output == @controller.output and result.integral == @controller.integral
+  claim @mode == old @mode and (result.integral is not none) == (@mode is :automatic)
+
+  // The controller's rules hold of the numbers that are reported.
+  claim if @mode is :automatic and old @controller.integral is none {
+    result.output == old @controller.output
+  }
+
+  claim if old @controller.integral is some(before) and result.integral is some(after) {
+    if (result.output == 100 and result.readings.load < result.setpoint)
+        or (result.output == 0 and result.readings.load > result.setpoint) {
+      after == before
+    }
+  }
+
+  seconds = @controller.tuning.tick
+  @kiln.heat(@controller.output, seconds)
+  for _ in 0..seconds { @schedule.advance_one_second() }
+  @elapsed += Duration.from_seconds(seconds)
+
+  readings = @kiln.readings()
+  setpoint = @schedule.setpoint()
+  @controller.update(@mode, setpoint, readings.load)
+  Report { readings, setpoint, output: @controller.output, integral: @controller.integral }
+}

@@ -1,0 +1,103 @@
+import ./control_text
+import ./units { Celsius }
+
+fn automatic(steps: Str, tuning: Tuning = pid.default_tuning) -> Firing {
+  var firing = Firing.new(tuning)
+  firing.apply(:setpoint, steps)
+  firing.apply(:mode, "auto")
+  firing
+}
+
+fn Firing.run_for(edit self, time: Duration) -> List<Report> {
+  end = @elapsed + time
+  var reports = List<Report>()
+  while @elapsed < end { reports.push(@tick()) }
+  reports
+}
+
+// How far the load is above the setpoint.
+fn Report.excess(self) -> Celsius { @readings.load - @setpoint }
+
+test "the load follows a bisque firing to within 8 °C" {
+  var firing = automatic("ramp to 100 at 60/h\nhold 1h\nramp to 1060 at 150/h\nhold 30m")
+  reports = firing.run_for(10h)
+  expect reports.all(report => report.excess().abs() < 8)
+  expect reports.last() is some(last) and last.setpoint == 1060 and last.excess().abs() < 0.1
+}
+
+test "hours at full power wind nothing up, so the load doesn't overshoot" {
+  var firing = automatic("jump to 1200")
+  reports = firing.run_for(8h)
+  expect reports.count(report => report.output == 100) > 4 * 360
+  expect reports.all(report => report.excess() < 1)
+  expect firing.tick().excess().abs() < 0.1
+}
+
+test "the default gains settle at any tick" {
+  var firing = automatic("jump to 600", Tuning { ..pid.default_tuning, tick: each(1, 10, 60) })
+  _ = firing.run_for(5h)
+  expect firing.run_for(30m).all(report => report.excess().abs() < 0.1)
+}
+
+test "taking over far above the setpoint doesn't overfire the next target" {
+  var firing = Firing.new(pid.default_tuning)
+  firing.apply(:mode, "manual 100")
+  _ = firing.run_for(3h)
+  firing.apply(:mode, "auto")
+  expect firing.tick().output == 100
+  firing.apply(:setpoint, "jump to 1000")
+  expect firing.run_for(3h).all(report => report.excess() < 8)
+}
+
+test "a typo in the last line keeps the whole of the old schedule" {
+  var firing = automatic("ramp to 600 at 360/h")
+  expect firing.apply(:setpoint, "jump to 900\nhlod 5m") fails control_text.Rejection { .. }
+  expect firing.tick().setpoint == 21
+}
+
+type Ticks = Int where 1 <= it <= 50
+type Action = manual(Power) | auto | jump(schedule.Degrees) | typo(ControlFile) | wait(Ticks)
+
+test "the rules hold for any tuning, whatever the operator does" (
+  tuning: Tuning,
+  actions: List<Action>,
+) {
+  // The twin gets the same files, apart from those with typos.
+  var firing = Firing.new(tuning), twin = Firing.new(tuning), last = firing.tick()
+  _ = twin.tick()
+  for action in actions {
+    save: (ControlFile, Text)? = match action {
+      :manual(power) => (:mode, "manual {power}")
+      :auto => (:mode, "auto")
+      :jump(target) => (:setpoint, "jump to {target}")
+      :typo(_) | :wait(_) => none
+    }
+
+    if save is some((file, text)) {
+      firing.apply(file, text)
+      twin.apply(file, text)
+    }
+
+    if action is :typo(file) {
+      expect firing.apply(file, "jump to 900\nmanual 50") fails control_text.Rejection { .. }
+    }
+
+    ticks = if action is :wait(count) { count } else { 1 }
+    for _ in 0..ticks {
+      report = firing.tick()
+      expect report == twin.tick()
+      expect_rules(last, report, tuning.max_step)
+      last = report
+    }
+  }
+}
+
+fn expect_rules(last: Report, report: Report, max_step: pid.MaxStep) {
+  expect (report.output - last.output).abs() <= max_step
+  if report.integral is none { return }
+  if last.integral is none {
+    expect report.output == last.output
+  } else if report.output == (if report.excess() < 0 { 100 } else { 0 }) {
+    expect report.integral == last.integral
+  }
+}
