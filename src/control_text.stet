@@ -1,7 +1,7 @@
 // What the two control files have in common: lines of words, comments, and ways to be wrong.
 must only panic explicitly
 
-pub table Problem | message: LogLine {
+pub table Problem | message: Str {
   not_utf8        | "it isn't UTF-8 text"
   empty           | "it has no instructions"
   unknown_mode    | "expected 'auto', or a power as in 'manual 40'"

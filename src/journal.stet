@@ -1,0 +1,109 @@
+// The lines of the log.
+must only panic explicitly
+
+import io
+import logging
+import ./control_text { Rejection }
+import ./firing { ControlFile, Firing, Report }
+import ./pid { Integral, Mode, Tuning }
+import ./schedule { Schedule }
+import ./units { Percent, Temperature }
+
+pub fn started(folder: Path, tuning: Tuning) {
+  logging.info("started", [
+    ("folder", "{folder.display()}"),
+    ("tick", "{tuning.tick}s"),
+    ("max_step", "{tuning.max_step}"),
+    ("kp", "{tuning.kp}"),
+    ("ki", "{tuning.ki}"),
+    ("kd", "{tuning.kd}"),
+  ])
+}
+
+pub fn applied(file: ControlFile, firing: Firing) {
+  var fields: List<(LogLine, LogLine)> = [("file", file_name(file))]
+  match file {
+    :setpoint => {
+      fields.push(("steps", "{firing.schedule.steps.size}"))
+      fields.push(("step", current_step(firing.schedule)))
+    }
+    :mode => {
+      fields.push(("mode", mode_name(firing.mode)))
+      if firing.mode is :manual(power) { fields.push(("power", "{power}")) }
+    }
+  }
+
+  logging.info("applied", fields)
+}
+
+pub fn rejected(file: ControlFile, rejection: Rejection) {
+  var fields: List<(LogLine, LogLine)> = [("file", file_name(file))]
+  if rejection.line is some(line) {
+    fields.push(("line", "{line.number}"))
+    fields.push(("text", "{line.text}"))
+  }
+
+  fields.push(("reason", "{rejection.problem.message}"))
+  logging.warn("rejected", fields)
+}
+
+pub fn unreadable(file: ControlFile, error: io.Error) {
+  reason: Text = "{error.reason}"
+  logging.warn("rejected", [("file", file_name(file)), ("reason", "{reason}")])
+}
+
+pub fn ticked(firing: Firing, report: Report) {
+  var fields: List<(LogLine, LogLine)> = [
+    ("time", clock_time(firing.elapsed)),
+    ("mode", mode_name(firing.mode)),
+    ("step", current_step(firing.schedule)),
+    ("setpoint", degrees(report.setpoint)),
+    ("load", degrees(report.readings.load)),
+    ("walls", degrees(report.readings.walls)),
+    ("elements", degrees(report.readings.elements)),
+    ("output", "{report.output}"),
+  ]
+
+  if report.integral is some(term) { fields.push(("integral", percent(term))) }
+  logging.info("tick", fields)
+}
+
+pub fn stopped(firing: Firing) {
+  logging.info("stopped", [("time", clock_time(firing.elapsed))])
+}
+
+fn file_name(file: ControlFile) -> LogLine {
+  match file {
+    :setpoint => "setpoint"
+    :mode => "mode"
+  }
+}
+
+fn mode_name(mode: Mode) -> LogLine {
+  match mode {
+    :manual(_) => "manual"
+    :automatic => "auto"
+  }
+}
+
+fn current_step(schedule: Schedule) -> LogLine {
+  if schedule.step_number() is some(number) { "{number}" } else { "none" }
+}
+
+type Tenths = Decimal(1)
+
+fn degrees(temperature: Temperature) -> LogLine {
+  "{Tenths.from_decimal(temperature, :half_up) else panic("it has fewer digits")}"
+}
+
+fn percent(term: Integral) -> LogLine {
+  "{Percent.from_decimal(term, :half_up) else panic("it has fewer digits")}"
+}
+
+fn clock_time(elapsed: Duration) -> LogLine {
+  seconds = elapsed.seconds()
+  "{seconds / 3600}:{(seconds / 60 % 60).zero_pad(2)}:{(seconds % 60).zero_pad(2)}"
+}
+
+expect clock_time(3599s).unquoted() == "0:59:59"
+expect clock_time(100h + 61s).unquoted() == "100:01:01"
