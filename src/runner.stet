@@ -1,9 +1,9 @@
 // Runs a firing against the clock and the control folder.
 must only panic explicitly
 
-import io
 import tasks
-import ./firing { ControlFile, Firing }
+import ./control_folder { ControlFolder, Save }
+import ./firing { Firing }
 import ./journal
 import ./pid { Tuning }
 
@@ -12,19 +12,19 @@ pub type Speed = Int where 1 <= it <= 10_000
 
 // Runs until `duration` of kiln time has gone by, or the task is canceled.
 pub fn run(folder: Path, tuning: Tuning, speed: Speed, duration: Duration) {
-  control = io.Folder.open_to_read(folder)
+  var control = ControlFolder.watch(folder)
   var firing = Firing.new(tuning)
   journal.started(folder, tuning)
-  for file in ControlFile.all { apply(edit firing, file, control) }
 
   period = Duration.from_seconds(tuning.tick) / speed
   var next_tick = Clock.monotonic()
   while firing.elapsed < duration {
     // After a pause, such as Ctrl-Z, the firing goes on at its usual speed and doesn't catch up.
     next_tick = max(next_tick + period, Clock.monotonic())
-    _ = tasks.sleep(next_tick - Clock.monotonic())
+    saves = control.saves_until(next_tick)
     if tasks.is_canceled() { break }
 
+    for save in saves { apply(edit firing, save) }
     report = firing.tick()
     journal.ticked(firing, report)
   }
@@ -32,8 +32,15 @@ pub fn run(folder: Path, tuning: Tuning, speed: Speed, duration: Duration) {
   journal.stopped(firing)
 }
 
-fn apply(edit firing: Firing, file: ControlFile, control: io.Folder) {
-  contents = control.read(file.name) catch error { return journal.unreadable(file, error) }
-  firing.apply(file, contents) catch rejection { return journal.rejected(file, rejection) }
-  journal.applied(file, firing)
+fn apply(edit firing: Firing, save: Save) {
+  match save.contents {
+    :read(bytes) => {
+      firing.apply(save.file, bytes) catch rejection {
+        return journal.rejected(save.file, rejection)
+      }
+
+      journal.applied(save.file, firing)
+    }
+    :unreadable(error) => journal.unreadable(save.file, error)
+  }
 }

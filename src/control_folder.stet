@@ -1,0 +1,91 @@
+// Watches the control folder, and reads each file once it has been saved.
+must only panic explicitly
+
+import file_watch { TreeWatch }
+import io
+import tasks
+import ./firing { ControlFile }
+
+pub type Contents = read(List<u8>) | unreadable(io.Error)
+pub data Save { file: ControlFile, contents: Contents }
+
+pub type ControlFolder {
+  path: Path,
+  watch: TreeWatch,
+  // The files that have changed since they were last read, and that nobody is still writing.
+  saved: Set<ControlFile>,
+}
+
+// A wait with a time limit of zero doesn't look for changes at all, so this is used in its place.
+const glance = 1ms
+
+// Both files count as saved at first, so the first tick reads them.
+pub fn ControlFolder.watch(path: Path) -> ControlFolder {
+  watch = file_watch.watch_tree_filtered(path, [], (name, _) => file_named(name) is none)
+  ControlFolder { path, watch, saved: Set.of(ControlFile.all) }
+}
+
+// Waits until the deadline, and returns the files that were saved since the last call. Fails if the
+// folder has been removed or moved.
+pub fn ControlFolder.saves_until(edit self, deadline: MonotonicTime) -> List<Save> {
+  loop {
+    time_left = deadline - glance - Clock.monotonic()
+    if time_left <= 0s or tasks.is_canceled() { break }
+    _ = @note_changes(time_left)
+  }
+
+  // This finds the saves that were made while the program was suspended or running late.
+  _ = @note_changes(glance)
+  if @saved.is_empty() { return [] }
+
+  var saves = ControlFile.all.filter(file => @saved.has(file)).map(file => @read(file))
+  @saved.clear()
+
+  // If another save began meanwhile, what was read may be half of it, such as "manual 5" for
+  // "manual 50". The file is read again when that save ends.
+  changed = @note_changes(glance)
+  saves.retain(save => not changed.has(save.file))
+  saves
+}
+
+// A Folder refuses a pipe, which would hold up the loop, and a link, whose target isn't watched. It
+// isn't kept open, since Linux would then not report the folder's removal.
+fn ControlFolder.read(self, file: ControlFile) -> Save {
+  bytes = io.Folder.open_to_read(@path).read(file.name) catch error {
+    return Save { file, contents: :unreadable(error) }
+  }
+
+  Save { file, contents: :read(bytes) }
+}
+
+// Waits up to `limit` for some changes, and returns the files whose contents they may affect.
+fn ControlFolder.note_changes(edit self, limit: Duration) -> Set<ControlFile> {
+  changes =
+    tasks.limit_waits(limit, () => { @watch.next_skipping((name, _) => file_named(name) is none) })
+
+  var changed = Set<ControlFile>()
+  for change in changes else [] {
+    match change.kind {
+      :closed_after_write | :moved_here | :created | :moved_away | :removed => {
+        file = file_named(change.name) else continue
+        @saved.add(file)
+        changed.add(file)
+      }
+      :written => {
+        file = file_named(change.name) else continue
+        @saved.swap_remove(file)
+        changed.add(file)
+      }
+      :events_lost => {
+        @saved.extend(ControlFile.all)
+        changed.extend(ControlFile.all)
+      }
+      :watch_ended => fail io.error(@path, :missing)
+      :metadata_changed | :unreadable => {}
+    }
+  }
+
+  changed
+}
+
+fn file_named(name: [u8]) -> ControlFile? { ControlFile.from_name(try name.utf8()) }

@@ -1,0 +1,166 @@
+// These tests edit the files on a fake disk while a firing runs. A tick comes every second.
+import clock { FakeRandom }
+import io
+import sim
+import system { Disks, FakeDisk, FakeLog }
+import unix { FakeWatch }
+
+fn control_disk() -> FakeDisk {
+  var disk = FakeDisk.new()
+  disk.files["control/setpoint"] = copy "jump to 100".bytes
+  disk.files["control/mode"] = copy "manual 10".bytes
+  disk
+}
+
+with Fs, Disk, Disks, FileInfo, FileControl = control_disk(),
+  Watch = FakeWatch.new(),
+  Random = FakeRandom.new(),
+  Log = FakeLog.new()
+
+// Turns each record into a line, since a recorded call can't keep a record.
+data AsLines {}
+
+AsLines is Log {
+  forward line, is_enabled
+  fn record(self, record: system.LogRecord) { Log.line(record.text()) }
+}
+
+// Runs ten ticks. The operator starts halfway between the third and the fourth.
+fn fire_while(operator: concurrent fn() fails io.Error) {
+  with Log = AsLines {} {
+    _ = tasks.all(
+      () => run("control", pid.default_tuning, 10, 100s),
+      () => {
+        _ = tasks.sleep(3.5s)
+        operator()
+      },
+    )
+  }
+}
+
+// Returns the value that a field had at each tick.
+fn column(name: Str) -> Text {
+  Log.lines
+    .filter(line => line.starts_with("info: tick"))
+    .filter_map(
+      line => line.words().first_where(word => word.starts_with("{name}=")).map(w => copy w)
+    )
+    .map(field => field.trim_prefix("{name}=").without_trailing_zeros())
+    .join(" ")
+}
+
+fn warnings() -> List<Text> { Log.lines.filter(line => line.starts_with("warn:")) }
+
+test "a save is applied at the next tick, and is logged before the output that it causes" {
+  fire_while(() => io.save("control/mode", "manual 22"))
+  expect column("output") == "5 10 10 15 20 22 22 22 22 22"
+  expect before Log.line(line) {
+    if line.unquoted().contains("output=15.00") {
+      Log.line("info: applied file=mode mode=manual power=22.00") called
+    }
+  }
+}
+
+test "a new schedule is logged before the setpoint that it causes" {
+  fire_while(() => io.save("control/setpoint", "ramp to 200 at 360/h\nhold 1h"))
+  expect column("setpoint") == "100 100 100 101 102 103 104 105 106 107"
+  expect before Log.line(line) {
+    if line.unquoted().contains("setpoint=101.0") {
+      Log.line("info: applied file=setpoint steps=2 step=1") called
+    }
+  }
+}
+
+test "the switch to automatic is bumpless, even when both files are saved at once" {
+  fire_while(() => {
+    _ = tasks.all(
+      () => io.save("control/mode", "auto"),
+      () => io.save("control/setpoint", "jump to 900"),
+    )
+  })
+
+  expect column("mode") == "manual manual manual auto auto auto auto auto auto auto"
+  expect column("setpoint") == "100 100 100 900 900 900 900 900 900 900"
+  expect column("output") == "5 10 10 10 15 20 25 30 35 40"
+}
+
+test "a typo is logged once and changes nothing, and the mended file is applied" {
+  fire_while(() => {
+    io.save("control/mode", "manual 4o")
+    _ = tasks.sleep(4s)
+    io.save("control/mode", "manual 40")
+  })
+
+  expect column("output") == "5 10 10 10 10 10 10 15 20 25"
+  expect warnings() is [only]
+    and only.starts_with(`warn: rejected file=mode line=1 text="manual 4o"`)
+}
+
+test "a file that's being written isn't applied until it's closed" {
+  fire_while(() => {
+    file = io.open_to_write("control/mode")
+    file.resize(0)
+    _ = tasks.sleep(1s)
+    file.add("manual 2")
+    _ = tasks.sleep(2s)
+    file.add("5")
+    file.close()  // The fake reports no close for a file that's only dropped.
+  })
+
+  expect column("output") == "5 10 10 10 10 10 15 20 25 25" and warnings().is_empty()
+}
+
+test "a save that begins just as the last one is read isn't applied by half" {
+  sim.set_max_delay(0ms)  // The write has to fall between two calls of one tick.
+  fire_while(() => {
+    io.save("control/mode", "manual 20")
+
+    // This write isn't reported until after the fourth tick has read the file.
+    Fs.files["control/mode"] = copy "manual 2".bytes
+    Watch.after(500500us, :written, "control/mode")
+    _ = tasks.sleep(2s)
+    io.save("control/mode", "manual 25")
+  })
+
+  expect column("output") == "5 10 10 10 10 15 20 25 25 25"
+}
+
+test "an editor may move the old file aside, and keep files of its own" {
+  fire_while(() => {
+    io.save("control/.mode.swp", "manual 100")
+    io.rename("control/mode", "control/mode~")
+    io.open_to_write("control/mode").add("manual 0")
+    io.remove("control/mode~")
+  })
+
+  expect column("output") == "5 10 10 5 0 0 0 0 0 0" and warnings().is_empty()
+  expect Log.lines.count(line => line.starts_with("info: applied")) == 3
+}
+
+test "a file that's removed keeps its value" {
+  fire_while(() => io.remove("control/mode"))
+  expect column("output") == "5 10 10 10 10 10 10 10 10 10"
+  expect warnings() == [`warn: rejected file=mode reason="no such file or folder"`]
+}
+
+test "the kiln stays off until it has a mode file" {
+  io.remove("control/mode")
+  fire_while(() => io.save("control/mode", "manual 10"))
+  expect column("output") == "0 0 0 5 10 10 10 10 10 10" and warnings().size == 1
+}
+
+test "both files are read again if the system loses events" {
+  fire_while(() => {
+    Fs.files["control/mode"] = copy "manual 0".bytes
+    Fs.files["control/setpoint"] = copy "jump to 50".bytes
+    Watch.emit(-1, :events_lost, false, 0, [])
+  })
+
+  expect column("output") == "5 10 10 5 0 0 0 0 0 0"
+  expect column("setpoint") == "100 100 100 50 50 50 50 50 50 50"
+}
+
+test "the firing stops if its folder is removed" {
+  expect fire_while(() => io.remove_tree("control")) fails io.Error { reason: :missing, .. }
+  expect column("output") == "5 10 10"
+}
