@@ -1,9 +1,96 @@
 #!/bin/sh
-# Runs the built program, $PROGRAM, in an empty folder.
+# Edits real files under the built program, $PROGRAM, and sends it real signals. It runs in an empty
+# folder.
 set -eu
 
+# Waits until the log has a line that matches, after the last one that was waited for.
+seen=0
+await() {
+  for _ in $(seq 600); do
+    found=$(awk -v seen="$seen" -v wanted="$1" 'NR > seen && $0 ~ wanted { print NR; exit }' log)
+    if [ -n "$found" ]; then seen=$found; return; fi
+    sleep 0.05
+  done
+  echo "expected '$1' after line $seen, but the log ends with:"
+  tail -n 5 log
+  exit 1
+}
+
+await_two_more_ticks() {
+  seen=$(wc -l < log)
+  await 'info: tick'
+  await 'info: tick'
+}
+
+expect_absent() {
+  if grep -- "$1" log; then echo "didn't expect '$1'"; exit 1; fi
+}
+
+start() {
+  : > log
+  seen=0
+  "$PROGRAM" control --speed 500 --duration 24h 2>> log &
+  kiln=$!
+  await 'info: tick'
+}
+
+expect_exit() {
+  code=0
+  wait "$kiln" || code=$?
+  [ "$code" = "$1" ] || { echo "expected exit code $1, but got $code"; exit 1; }
+}
+
+trap 'kill -KILL "$kiln" 2> /dev/null || true' EXIT
 mkdir control
-echo 'ramp to 200 at 300/h' > control/setpoint
+echo 'jump to 300' > control/setpoint
+echo 'manual 10' > control/mode
+start
+
+# A file can be rewritten in place, or replaced as sed does it.
+echo 'manual 20' > control/mode
+await 'applied file=mode mode=manual power=20.00'
+sed -i s/300/400/ control/setpoint
+await 'applied file=setpoint'
+await 'setpoint=400.0'
+
+# Half of a file isn't applied, however long the rest takes.
+exec 3> control/mode
+printf 'manual 4' >&3
+await_two_more_ticks
+printf '0\n' >&3
+exec 3>&-
+await 'applied file=mode mode=manual power=40.00'
+expect_absent 'power=4.00'
+expect_absent rejected
+await 'output=40.00'
+
+# A typo, a pipe and a link are each rejected, and change nothing.
+echo 'atuo' > control/mode
+await 'rejected file=mode line=1 text="atuo"'
+mkfifo pipe
+mv pipe control/mode
+await 'rejected file=mode'
+await 'info: tick.*mode=manual.*output=40.00'
+echo 'jump to 900' > control/other
+ln -sf other control/setpoint
+await 'rejected file=setpoint.*link'
+await 'info: tick.*setpoint=400.0'
+
+# A save that's made while the program is suspended is applied when it goes on, with no bump.
+rm control/mode
+await 'rejected file=mode reason="no such file'
+kill -STOP "$kiln"
 echo auto > control/mode
-"$PROGRAM" control --speed 10000 --duration 3h 2> log
-grep -q 'time=3:00:00 mode=auto step=none setpoint=200.0 load=200.0 ' log
+kill -CONT "$kiln"
+await 'applied file=mode mode=auto'
+await 'info: tick'
+sed -n "${seen}p" log | grep -q 'mode=auto.*output=40.00'
+
+kill -TERM "$kiln"
+expect_exit 143
+await 'info: stopped'
+
+start
+mv control elsewhere
+expect_exit 1
+await 'kiln: "control": no such file or folder'

@@ -1,0 +1,42 @@
+#!/bin/sh
+# Runs the built program, $PROGRAM, on the example, on a huge schedule and under a storm of saves.
+set -eu
+
+"$PROGRAM" "$(dirname "$0")/../example" --speed 10000 --tick 30 --duration 11h 2> log
+[ "$(grep -c 'info: tick' log)" = 1320 ]
+grep -q 'mode=auto step=5 setpoint=1060.0 load=106' log
+
+mkdir control
+yes 'ramp to 600 at 150/h' | head -n 200000 > control/setpoint
+echo 'manual 50' > control/mode
+"$PROGRAM" control --speed 10000 --duration 10s 2> log
+grep -q 'applied file=setpoint steps=200000 step=1' log
+
+# The mode is rewritten in two pieces, again and again, and the first piece is valid by itself.
+echo 'jump to 100' > control/setpoint
+"$PROGRAM" control --speed 2000 --duration 3h 2> log &
+kiln=$!
+until grep -q 'info: tick' log; do kill -0 "$kiln"; sleep 0.01; done
+while kill -0 "$kiln" 2> /dev/null; do
+  for _ in 1 2 3 4 5; do { printf 'manual 5'; printf '0\n'; } > control/mode; done
+  sleep 0.01
+  echo auto > control/mode
+  sleep 0.01
+done
+wait "$kiln"
+if grep 'power=5.00' log; then echo 'half of a save was applied'; exit 1; fi
+
+awk '
+  $2 != "tick" { next }
+  {
+    output = substr($10, length("output=") + 1) + 0
+    if (output - last > 5.001 || last - output > 5.001) { print "too large a step: " $0; exit 1 }
+    if ($4 == "mode=auto" && mode == "mode=manual") {
+      switches++
+      if (output != last) { print "a bump: " $0; exit 1 }
+    }
+    last = output
+    mode = $4
+  }
+  END { if (!switches) { print "no switch to automatic was seen"; exit 1 } }
+' log
