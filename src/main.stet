@@ -1,6 +1,8 @@
 // kiln FOLDER [OPTIONS]
 //
 // Fires a simulated kiln as FOLDER/setpoint and FOLDER/mode say, and logs each tick.
+must only panic explicitly
+
 import cli
 import io
 import sockets
@@ -30,13 +32,10 @@ Options is cli.Cli {
 type RunTime = Duration where it > 0s, "has to be more than zero"
 
 fn main() -> u8 {
-  Options { folder, speed, duration, tick, max_step, kp, ki, kd } = cli.read<Options>(
-    "kiln"
-  ) catch e {
-    return cli.report(e)
-  }
-
+  options = cli.read<Options>("kiln") catch e { return cli.report(e) }
+  Options { folder, speed, duration, tick, max_step, kp, ki, kd } = options
   tuning = Tuning { kp, ki, kd, max_step, tick }
+
   (exit_code, received) = sockets.until_signal([:int, :term, :hup], 5s, () => {
     runner.run(folder.path(), tuning, speed, duration else forever) catch e {
       return io.report(1, "kiln: {e}")
