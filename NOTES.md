@@ -11,3 +11,17 @@
 4. When I switch from manual to automatic, the first automatic output equals the last manual one.
 5. A rejected file never changes the setpoint or the mode, and the log says why it was rejected.
 6. A file that I save is applied at the next tick, and is logged before the output that it causes. A file that I'm still writing isn't applied.
+
+## Other rules
+- The kiln starts at 20 °C, in manual mode with the power off. It stays off until it has a valid mode file, and a first mode of `auto` counts as a switch from manual, so its first output is 0.
+- The controller follows the load's temperature. The derivative term acts on that temperature, and not on the error.
+- The integral term stays from 0 to 100%, and is also frozen while the step holds the output back. There's none in manual mode.
+- At the switch to automatic, the integral term starts at whatever keeps the output level, within its range. So far from the setpoint, the output moves on by a step a tick from the second tick.
+- A hold is timed by the schedule, and doesn't wait for the load to catch up. If it's edited while it's under way, the time already held counts.
+- Every step takes at least one second, even a jump or `hold 0m`.
+- One wrong line rejects the whole file. So does being empty, missing, unreadable, a symbolic link or anything else but a regular file.
+- Words may be in either case, `automatic` means `auto`, and a power may have two decimals and a `%`.
+- A save counts once the file is closed or renamed into place. If there are several in one tick, only the last is read. A file that's being saved again just as a tick reads it waits for the next tick, though it may first be logged as empty.
+- At the start, and if Linux drops file events, both files are read as they stand, since there's no telling whether one is half written.
+- Ticks come at most about 1,000 times a second, whatever the speed. Time that's lost to that, or to a suspend, isn't made up.
+- `--duration` is rounded up to a whole tick, and ends the program with 0. A wrong option ends it with 2, and a control folder that's missing, removed or moved with 1.
