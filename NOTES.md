@@ -21,7 +21,8 @@
 - Every step takes at least one second, even a jump or `hold 0m`.
 - One wrong line rejects the whole file. So does being empty, missing, unreadable, a symbolic link or anything else but a regular file.
 - Words may be in either case, `automatic` means `auto`, and a power may have two decimals and a `%`.
-- A save counts once the file is closed or renamed into place. If there are several in one tick, only the last is read. A file that's being saved again just as a tick reads it waits for the next tick, though it may first be logged as empty.
-- At the start, and if Linux drops file events, both files are read as they stand, since there's no telling whether one is half written.
+- A save counts once no program has the file open for writing. If there are several in one tick, only the last is read. A file that's being saved again just as a tick reads it waits for the next tick.
+- At the start, and if Linux drops file events, both files count as saved.
+- Linux won't say who has a file open if it's another user's or on a network disk. There a save counts once the file is closed by anyone or renamed into place, so half of one can be applied.
 - Ticks come at most about 1,000 times a second, whatever the speed. Time that's lost to that, or to a suspend, isn't made up.
 - `--duration` is rounded up to a whole tick, and ends the program with 0. A wrong option ends it with 2, and a control folder that's missing, removed or moved with 1.

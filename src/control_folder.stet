@@ -12,7 +12,7 @@ pub data Save { file: ControlFile, contents: Contents }
 pub type ControlFolder {
   path: Path,
   watch: TreeWatch,
-  // The files that have changed since they were last read, and that nobody is still writing.
+  // The files that have changed since they were last read, and whose last event wasn't a write.
   saved: Set<ControlFile>,
 }
 
@@ -38,8 +38,8 @@ pub fn ControlFolder.saves_until(edit self, deadline: MonotonicTime) -> List<Sav
   _ = @note_changes(glance)
   if @saved.is_empty() { return [] }
 
-  var saves = ControlFile.all.filter(file => @saved.has(file)).map(file => @read(file))
-  @saved.clear()
+  var saves = ControlFile.all.filter(file => @saved.has(file)).filter_map(file => @read(file))
+  for save in saves { @saved.swap_remove(save.file) }
 
   // If another save began meanwhile, what was read may be half of it, such as "manual 5" for
   // "manual 50". The file is read again when that save ends.
@@ -48,14 +48,27 @@ pub fn ControlFolder.saves_until(edit self, deadline: MonotonicTime) -> List<Sav
   saves
 }
 
-// A Folder refuses a pipe, which would hold up the loop, and a link, whose target isn't watched. It
-// isn't kept open, since Linux would then not report the folder's removal.
-fn ControlFolder.read(self, file: ControlFile) -> Save {
-  bytes = io.Folder.open_to_read(@path).read(file.name) catch error {
+// Returns none if the file is still being written.
+fn ControlFolder.read(self, file: ControlFile) -> Save? {
+  bytes = read_finished(@path, file.name) catch error {
     return Save { file, contents: :unreadable(error) }
   }
 
-  Save { file, contents: :read(bytes) }
+  Save { file, contents: :read(try bytes) }
+}
+
+// Returns none if a program has the file open for writing. Events can't show that, since the close
+// that they report may be another program's, and a file can be renamed while it's open.
+fn read_finished(path: Path, name: Str) -> List<u8>? {
+  // A Folder refuses a pipe, which would hold up the loop, and a link, whose target isn't watched.
+  // It isn't kept open, since Linux would then not report the folder's removal.
+  folder = io.Folder.open_to_read(path)
+  if folder.is_open_for_writing(name) == true { return none }
+  bytes = folder.read(name)
+
+  // A writer that came during the read may not have caused an event yet.
+  if folder.is_open_for_writing(name) == true { return none }
+  bytes
 }
 
 // Waits up to `limit` for some changes, and returns the files whose contents they may affect.

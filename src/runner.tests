@@ -3,7 +3,7 @@ import clock { FakeRandom }
 import io
 import sim
 import system { Disks, FakeDisk, FakeLog }
-import unix { FakeWatch }
+import unix { FakeWatch, FileInfo }
 
 fn control_disk() -> FakeDisk {
   var disk = FakeDisk.new()
@@ -108,6 +108,56 @@ test "a file that's being written isn't applied until it's closed" {
   })
 
   expect column("output") == "5 10 10 10 10 10 15 20 25 25" and warnings().is_empty()
+}
+
+// Opens a file, writes "manual 2" and finishes it as "manual 25" two ticks later.
+fn write_slowly(path: Path, meanwhile: fn() fails io.Error) {
+  file = io.open_to_write(path)
+  file.resize(0)
+  file.add("manual 2")
+  meanwhile()
+  _ = tasks.sleep(2s)
+  file.add("5")
+  file.close()
+}
+
+test "half a file isn't applied when another program closes it, as touch does" {
+  fire_while(() => write_slowly("control/mode", () => io.open_to_write("control/mode").close()))
+  expect column("output") == "5 10 10 10 10 15 20 25 25 25" and warnings().is_empty()
+}
+
+test "half a file isn't applied when it's renamed into place while it's open" {
+  draft: Path = each("control/draft", "draft")
+  fire_while(() => write_slowly(draft, () => io.rename(draft, "control/mode")))
+  expect column("output") == "5 10 10 10 10 15 20 25 25 25" and warnings().is_empty()
+}
+
+test "half a file isn't applied when the system loses events" {
+  fire_while(() => write_slowly("control/mode", () => Watch.emit(-1, :events_lost, false, 0, [])))
+  expect column("output") == "5 10 10 10 10 15 20 25 25 25" and warnings().is_empty()
+}
+
+test "a file that's half written at the start waits, and doesn't hold up the other" {
+  _ = tasks.all(
+    () => write_slowly("control/mode", () => { _ = tasks.sleep(2s) }),
+    () => {
+      _ = tasks.sleep(0.5s)
+      fire_while(() => {})
+    },
+  )
+
+  expect column("output") == "0 0 0 5 10 15 20 25 25 25" and warnings().is_empty()
+  expect column("setpoint") == "100 100 100 100 100 100 100 100 100 100"
+}
+
+test "a file that gains a writer as it's read is read again at the next tick" {
+  fire_while(() => {
+    io.save("control/mode", "manual 20")
+    FileInfo.has_writer_in.answer_next(:no)
+    FileInfo.has_writer_in.answer_next(:yes)
+  })
+
+  expect column("output") == "5 10 10 10 15 20 20 20 20 20"
 }
 
 test "a save that begins just as the last one is read isn't applied by half" {

@@ -26,6 +26,16 @@ expect_absent() {
   if grep -- "$1" log; then echo "didn't expect '$1'"; exit 1; fi
 }
 
+# Descriptor 3 has written "manual $1". Adds a 0 after a while, and expects only that to be applied.
+finish_power() {
+  await_two_more_ticks
+  printf '0\n' >&3
+  exec 3>&-
+  await "applied file=mode mode=manual power=${1}0.00"
+  expect_absent "power=$1.00"
+  expect_absent rejected
+}
+
 start() {
   : > log
   seen=0
@@ -56,12 +66,24 @@ await 'setpoint=400.0'
 # Half of a file isn't applied, however long the rest takes.
 exec 3> control/mode
 printf 'manual 4' >&3
-await_two_more_ticks
-printf '0\n' >&3
-exec 3>&-
-await 'applied file=mode mode=manual power=40.00'
-expect_absent 'power=4.00'
-expect_absent rejected
+finish_power 4
+await 'output=40.00'
+
+# Nor is it when another program touches it, or it's renamed or linked into place while it's open.
+exec 3> control/mode
+printf 'manual 2' >&3
+touch control/mode
+finish_power 2
+
+exec 3> control/draft
+printf 'manual 3' >&3
+mv control/draft control/mode
+finish_power 3
+
+exec 3> draft
+printf 'manual 4' >&3
+ln -f draft control/mode
+finish_power 4
 await 'output=40.00'
 
 # A typo, a pipe and a link are each rejected, and change nothing.
