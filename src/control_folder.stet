@@ -12,9 +12,12 @@ pub data Save { file: ControlFile, contents: Contents }
 pub type ControlFolder {
   path: Path,
   watch: TreeWatch,
-  // The files that have changed since they were last read, and whose last event wasn't a write.
-  saved: Set<ControlFile>,
+  // The files that have changed since they were last read.
+  unread: Map<ControlFile, Progress>,
 }
+
+// How far a save seems to have got, going by the file's last event.
+type Progress = writing | finished
 
 // A wait with a time limit of zero doesn't look for changes at all, so this is used in its place.
 const glance = 1ms
@@ -22,7 +25,11 @@ const glance = 1ms
 // Both files count as saved at first, so the first tick reads them.
 pub fn ControlFolder.watch(path: Path) -> ControlFolder {
   watch = file_watch.watch_tree_filtered(path, [], (name, _) => file_named(name) is none)
-  ControlFolder { path, watch, saved: Set.of(ControlFile.all) }
+  ControlFolder { path, watch, unread: all_finished() }
+}
+
+fn all_finished() -> Map<ControlFile, Progress> {
+  Map.of(ControlFile.all, file => (file, Progress.finished))
 }
 
 // Waits until the deadline, and returns the files that were saved since the last call. Fails if the
@@ -36,10 +43,9 @@ pub fn ControlFolder.saves_until(edit self, deadline: MonotonicTime) -> List<Sav
 
   // This finds the saves that were made while the program was suspended or running late.
   _ = @note_changes(glance)
-  if @saved.is_empty() { return [] }
-
-  var saves = ControlFile.all.filter(file => @saved.has(file)).filter_map(file => @read(file))
-  for save in saves { @saved.swap_remove(save.file) }
+  var saves = ControlFile.all.filter_map(file => @read(file))
+  if saves.is_empty() { return [] }
+  for save in saves { @unread.swap_remove(save.file) }
 
   // If another save began meanwhile, what was read may be half of it, such as "manual 5" for
   // "manual 50". The file is read again when that save ends.
@@ -48,27 +54,33 @@ pub fn ControlFolder.saves_until(edit self, deadline: MonotonicTime) -> List<Sav
   saves
 }
 
-// Returns none if the file is still being written.
+// Returns none if the file hasn't changed, or is still being written.
 fn ControlFolder.read(self, file: ControlFile) -> Save? {
-  bytes = read_finished(@path, file.name) catch error {
+  progress = try @unread.get(file)
+  bytes = read_finished(@path, file.name, progress) catch error {
     return Save { file, contents: :unreadable(error) }
   }
 
   Save { file, contents: :read(try bytes) }
 }
 
-// Returns none if a program has the file open for writing. Events can't show that, since the close
-// that they report may be another program's, and a file can be renamed while it's open.
-fn read_finished(path: Path, name: Str) -> List<u8>? {
+// Returns none if the file is still being written.
+fn read_finished(path: Path, name: Str, progress: Progress) -> List<u8>? {
   // A Folder refuses a pipe, which would hold up the loop, and a link, whose target isn't watched.
   // It isn't kept open, since Linux would then not report the folder's removal.
   folder = io.Folder.open_to_read(path)
-  if folder.is_open_for_writing(name) == true { return none }
+  if is_being_written(folder.is_open_for_writing(name), progress) { return none }
   bytes = folder.read(name)
 
   // A writer that came during the read may not have caused an event yet.
-  if folder.is_open_for_writing(name) == true { return none }
+  if is_being_written(folder.is_open_for_writing(name), progress) { return none }
   bytes
+}
+
+// Events only decide if Linux can't say whether the file is open. The close that they report may be
+// another program's, a file can be renamed while it's open, and one can be changed without a close.
+fn is_being_written(is_open: Bool?, progress: Progress) -> Bool {
+  is_open else (progress is :writing)
 }
 
 // Waits up to `limit` for some changes, and returns the files whose contents they may affect.
@@ -81,16 +93,16 @@ fn ControlFolder.note_changes(edit self, limit: Duration) -> Set<ControlFile> {
     match change.kind {
       :closed_after_write | :moved_here | :created | :moved_away | :removed => {
         file = file_named(change.name) else continue
-        @saved.add(file)
+        @unread[file] = :finished
         changed.add(file)
       }
       :written => {
         file = file_named(change.name) else continue
-        @saved.swap_remove(file)
+        @unread[file] = :writing
         changed.add(file)
       }
       :events_lost => {
-        @saved.extend(ControlFile.all)
+        @unread = all_finished()
         changed.extend(ControlFile.all)
       }
       :watch_ended => fail io.error(@path, :missing)

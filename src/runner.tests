@@ -1,5 +1,6 @@
 // These tests edit the files on a fake disk while a firing runs. A tick comes every second.
 import clock { FakeRandom }
+import file_details
 import io
 import sim
 import system { Disks, FakeDisk, FakeLog }
@@ -96,7 +97,19 @@ test "a typo is logged once and changes nothing, and the mended file is applied"
     and only.starts_with(`warn: rejected file=mode line=1 text="manual 4o"`)
 }
 
+// Linux doesn't say who has a file open if it's another user's.
+fn hide_writers() {
+  for name in ["setpoint", "mode"] {
+    file_details.chown("control/{name}", 2000, none)
+    file_details.chmod("control/{name}", 0o666)
+  }
+
+  Fs.user = 1000
+  expect io.is_open_for_writing("control/mode") is none
+}
+
 test "a file that's being written isn't applied until it's closed" {
+  if each(false, true) { hide_writers() }
   fire_while(() => {
     file = io.open_to_write("control/mode")
     file.resize(0)
@@ -162,8 +175,11 @@ test "a file that gains a writer as it's read is read again at the next tick" {
 
 test "a save that begins just as the last one is read isn't applied by half" {
   sim.set_max_delay(0ms)  // The write has to fall between two calls of one tick.
+  hide_writers()
   fire_while(() => {
-    io.save("control/mode", "manual 20")
+    file = io.open_to_write("control/mode")  // A save would make the file this user's again.
+    file.write_at(0, "manual 20")
+    file.close()
 
     // This write isn't reported until after the fourth tick has read the file.
     Fs.files["control/mode"] = copy "manual 2".bytes
@@ -173,6 +189,49 @@ test "a save that begins just as the last one is read isn't applied by half" {
   })
 
   expect column("output") == "5 10 10 10 10 15 20 25 25 25"
+}
+
+test "a save that begins and ends during one read isn't applied by half" {
+  sim.set_max_delay(0ms)
+  fire_while(() => {
+    io.save("control/mode", "manual 20")
+
+    // The fourth tick reads half of the next save, and finds no writer before or after.
+    Fs.files["control/mode"] = copy "manual 2".bytes
+    Watch.after(500500us, :closed_after_write, "control/mode")
+    _ = tasks.sleep(600ms)
+    Fs.files["control/mode"] = copy "manual 25".bytes
+  })
+
+  expect column("output") == "5 10 10 10 15 20 25 25 25 25"
+}
+
+test "a quick save isn't applied by half, wherever it falls in a tick's reading" {
+  sim.set_max_delay(0ms)
+  if each(false, true) { hide_writers() }
+  start = 1ms * each(495..505)
+  fire_while(() => {
+    io.open_to_write("control/mode").close()  // This makes the fourth tick read the file.
+    _ = tasks.sleep(start)
+    file = io.open_to_write("control/mode")
+    file.resize(0)
+    file.add("manual 2")
+    _ = tasks.sleep(1ms)
+    file.add("5")
+    file.close()
+  })
+
+  expect ["5 10 10 15 20 25 25 25 25 25", "5 10 10 10 15 20 25 25 25 25"].has(column("output"))
+  expect warnings().is_empty()
+}
+
+test "a save isn't lost if a change with no close follows it, as from touch -cm" {
+  fire_while(() => {
+    io.save("control/mode", "manual 20")
+    Watch.after(100ms, :written, "control/mode")
+  })
+
+  expect column("output") == "5 10 10 15 20 20 20 20 20 20"
 }
 
 test "an editor may move the old file aside, and keep files of its own" {

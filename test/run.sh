@@ -108,6 +108,13 @@ await 'applied file=mode mode=auto'
 await 'info: tick'
 sed -n "${seen}p" log | grep -q 'mode=auto.*output=40.00'
 
+# A change that Linux reports as a write with no close doesn't cancel the save before it.
+kill -STOP "$kiln"
+echo 'manual 70' > control/mode
+touch -cm control/mode
+kill -CONT "$kiln"
+await 'applied file=mode mode=manual power=70.00'
+
 kill -TERM "$kiln"
 expect_exit 143
 await 'info: stopped'
