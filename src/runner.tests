@@ -252,6 +252,33 @@ test "a file that's removed keeps its value" {
   expect warnings() == [`warn: rejected file=mode reason="no such file or folder"`]
 }
 
+test "a file that's moved away keeps its value, and the log says that it's missing" {
+  fire_while(() => io.rename("control/mode", each("control/mode~", "elsewhere")))
+  expect column("output") == "5 10 10 10 10 10 10 10 10 10"
+  expect warnings() == [`warn: rejected file=mode reason="no such file or folder"`]
+}
+
+// Making a link causes one event, which says that it was created. There's no write or close.
+test "a file that arrives as a hard link is applied" {
+  io.rename("control/mode", "elsewhere")
+  fire_while(() => file_details.make_hard_link("elsewhere", "control/mode"))
+  expect column("output") == "0 0 0 5 10 10 10 10 10 10" and warnings().size == 1
+}
+
+test "a symbolic link or a folder that takes a missing file's name is rejected" {
+  io.rename("control/mode", "control/other")
+  is_link = each(true, false)
+  fire_while(() => if is_link {
+    file_details.make_symlink("other", "control/mode")
+  } else {
+    io.make_folders("control/mode")
+  })
+
+  reason = if is_link { "it's a symbolic link, which isn't followed" } else { "it's a folder" }
+  expect column("output") == "0 0 0 0 0 0 0 0 0 0"
+  expect warnings() is [_, second] and second == "warn: rejected file=mode reason=\"{reason}\""
+}
+
 test "the kiln stays off until it has a mode file" {
   io.remove("control/mode")
   fire_while(() => io.save("control/mode", "manual 10"))

@@ -108,6 +108,12 @@ await 'applied file=mode mode=auto'
 await 'info: tick'
 sed -n "${seen}p" log | grep -q 'mode=auto.*output=40.00'
 
+# Moving a file away is noticed, and so is making a link, though neither writes anything.
+mv control/mode control/aside
+await 'rejected file=mode reason="no such file'
+ln control/aside control/mode
+await 'applied file=mode mode=auto'
+
 # A change that Linux reports as a write with no close doesn't cancel the save before it.
 kill -STOP "$kiln"
 echo 'manual 70' > control/mode
