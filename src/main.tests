@@ -54,6 +54,24 @@ test "ticks keep to the speed, until a signal stops them" with scenarios {
   })
 }
 
+test "the time that's lost to a suspend isn't made up" with scenarios {
+  with_files("hold 1h", "auto", () => {
+    kiln = start_command("control --speed 10")
+    wait(3.5s)
+    kiln.signal(:stop)
+    wait(10m)
+    expect kiln.stderr().count("info: tick") == 3
+
+    // The tick that's overdue comes at once, and then there's one a second.
+    kiln.signal(:cont)
+    wait(0.5s)
+    for ticks in 4..10 {
+      expect kiln.stderr().count("info: tick") == ticks
+      wait(1s)
+    }
+  })
+}
+
 test "a missing folder or a wrong option is refused" with scenarios {
   with_files("hold 1h", "auto", () => {
     expect run_command("nowhere")

@@ -19,8 +19,7 @@ pub fn run(folder: Path, tuning: Tuning, speed: Speed, duration: Duration) {
   period = Duration.from_seconds(tuning.tick) / speed
   var next_tick = Clock.monotonic()
   while firing.elapsed < duration {
-    // After a pause, such as Ctrl-Z, the firing goes on at its usual speed and doesn't catch up.
-    next_tick = max(next_tick + period, Clock.monotonic())
+    next_tick = tick_after(next_tick, period, Clock.monotonic())
     saves = control.saves_until(next_tick)
     if tasks.is_canceled() { break }
 
@@ -30,6 +29,12 @@ pub fn run(folder: Path, tuning: Tuning, speed: Speed, duration: Duration) {
   }
 
   journal.stopped(firing)
+}
+
+// Ticks keep to their beat even if one is a little late. After a pause, such as Ctrl-Z, the beat
+// starts again from now, so the firing doesn't catch up.
+fn tick_after(last: MonotonicTime, period: Duration, now: MonotonicTime) -> MonotonicTime {
+  if now < last + period { last + period } else { now + period }
 }
 
 fn apply(edit firing: Firing, save: Save) {

@@ -300,3 +300,8 @@ test "the firing stops if its folder is removed" {
   expect fire_while(() => io.remove_tree("control")) fails io.Error { reason: :missing, .. }
   expect column("output") == "5 10 10"
 }
+
+test "a tick that's a little late doesn't shift the ones after it" {
+  last = Clock.monotonic()
+  expect tick_after(last, 1s, last + each(0ms, 1ms, 999ms)) == last + 1s
+}
