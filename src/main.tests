@@ -1,4 +1,5 @@
 // These tests run the real main on a simulated machine.
+import unix
 import server/scenarios { CommandResult, run_command, start_command, wait, write_file }
 
 fn with_files(setpoint: Str, mode: Str, scene: fn()) {
@@ -23,12 +24,32 @@ test "the whole log of a short firing" with scenarios {
   })
 }
 
+// These numbers were also worked out apart from the program, from the model's equations.
+test "the log of a hot kiln, whose numbers all differ" with scenarios {
+  with_files("ramp to 600 at 300/h\nhold 1h\n", "auto\n", () => {
+    log = run_command("control --speed 1000 --duration 2h").stderr
+    expect log.lines().filter(line => line.contains(":00:00 mode=")) == [
+      "info: tick time=1:00:00 mode=auto step=1 setpoint=320.0 load=319.4 walls=296.4 "
+        + "elements=393.5 output=84.67 integral=90.95",
+      "info: tick time=2:00:00 mode=auto step=2 setpoint=600.0 load=608.0 walls=593.3 "
+        + "elements=635.2 output=41.76 integral=89.79",
+    ]
+  })
+}
+
 test "the options set the tuning" with scenarios {
   with_files("hold 1h", "manual 50", () => {
     log = run_command("control --duration 2m --tick 60 --max-step 12.5 --kp 1 --ki 2 --kd 3").stderr
     expect log.contains("tick=60s max_step=12.50 kp=1.000 ki=2.000 kd=3.000\n")
     expect log.count("info: tick") == 2
       and log.ends_with("output=25.00\ninfo: stopped time=0:02:00\n")
+  })
+}
+
+test "the duration is rounded up to a whole tick" with scenarios {
+  with_files("hold 1h", "auto", () => {
+    result = run_command("control --duration 21s")
+    expect result.exit_code == 0 and result.stderr.ends_with("info: stopped time=0:00:30\n")
   })
 }
 
@@ -45,11 +66,12 @@ test "with typos in both files, the kiln stays off and the log says why" with sc
 }
 
 test "ticks keep to the speed, until a signal stops them" with scenarios {
+  (signal, exit_code): (unix.SignalKind, Int) = each((:term, 143), (:int, 130), (:hup, 129))
   with_files("hold 1h", "auto", () => {
     kiln = start_command("control --speed 5")
     wait(61s)
-    kiln.signal(:term)
-    expect kiln.wait_for_exit(1s) == 143
+    kiln.signal(signal)
+    expect kiln.wait_for_exit(1s) == exit_code
     expect kiln.stderr().ends_with("info: stopped time=0:05:00\n")
   })
 }
