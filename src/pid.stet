@@ -39,6 +39,7 @@ pub type Controller {
 // A new controller is in manual mode, with the power off.
 pub fn Controller.new(tuning: Tuning, measured: Temperature) -> Controller {
   claim result.tuning == tuning and result.output == 0 and result.integral is none
+  claim result.last_measured == measured
 
   Controller { tuning, output: 0, integral: none, last_measured: measured }
 }
@@ -67,6 +68,36 @@ pub fn Controller.update(edit self, mode: Mode, setpoint: Temperature, measured:
     @output == power
       or (@output < power and @output == old @output + @tuning.max_step)
       or (@output > power and @output == old @output - @tuning.max_step)
+  }
+
+  // In either mode, the next tick's derivative term starts from this temperature.
+  claim @last_measured == measured
+
+  // At the switch, the integral term is what keeps the output level, as far as its range allows.
+  claim if old @integral is none and @integral is some(after) {
+    after.units
+      == nearest(@output.units * 10_000 - (old self).feedback(setpoint, measured), 0, full_term)
+  }
+
+  // After that, the output is as near to the sum of the three terms as the limits and step allow.
+  claim if old @integral is some(before) and mode is :automatic {
+    in_range = nearest((old self).demand(before, setpoint, measured), 0, full_output)
+    (last, step) = (old @output.units, @tuning.max_step.units)
+    @output.units == nearest(in_range, last - step, last + step)
+  }
+
+  // The integral term is also frozen while the step holds the output back from that sum. When
+  // nothing holds the output back, the term adds up the error.
+  claim if old @integral is some(before) and @integral is some(after) {
+    wanted = (old self).demand(before, setpoint, measured)
+    if measured < setpoint and (@output.units < wanted or @output == 100) {
+      after == before
+    } else if measured > setpoint and (@output.units > wanted or @output == 0) {
+      after == before
+    } else {
+      gained = @tuning.ki.units * (setpoint.units - measured.units) * @tuning.tick / 60
+      after.units == nearest(before.units + gained, 0, full_term)
+    }
   }
 
   error = setpoint - measured
@@ -121,3 +152,29 @@ const term_units_per_percent_unit = 10_000
 
 fn as_term(power: Power) -> Term { Term.units(power.units * term_units_per_percent_unit) }
 fn as_percent(term: Term) -> Percent { Percent.units(term.units / term_units_per_percent_unit) }
+
+// The rest is the PID law as the claims state it. It shares no code with the controller, so that
+// one slip can't change both. Outputs are in hundredths of a percent, and terms in millionths.
+const full_output = 10_000
+const full_term = 100_000_000
+
+// The proportional and derivative terms together.
+spec fn Controller.feedback(self, setpoint: Temperature, measured: Temperature) -> Int {
+  too_cold = setpoint.units - measured.units
+  warmed = measured.units - @last_measured.units
+  @tuning.kp.units * too_cold - @tuning.kd.units * warmed * 60 / @tuning.tick
+}
+
+// The output that the three terms ask for, before any limit.
+spec fn Controller.demand(
+  self,
+  integral: Integral,
+  setpoint: Temperature,
+  measured: Temperature,
+) -> Int {
+  (@feedback(setpoint, measured) + integral.units) / 10_000
+}
+
+spec fn nearest(value: Int, low: Int, high: Int) -> Int {
+  if value < low { low } else if value > high { high } else { value }
+}

@@ -64,3 +64,24 @@ test "near the setpoint, the tick after the switch has no bump either" {
     expect controller.output == 40
   }
 }
+
+test "a switch while the kiln is warming counts only the last tick's warming" {
+  var controller = Controller.new(Tuning { ..usual, kd: 3, max_step: 100 }, 20)
+  for degrees in 21..=500 { controller.update(:manual(40), 500, Celsius(degrees)) }
+
+  // At 1 °C a minute the derivative term is -3%, so the integral term has to be 43%.
+  controller.update(:automatic, 501, 501)
+  expect controller.output == 40 and controller.integral == 43
+  controller.update(:automatic, 502, 502)
+  expect controller.output == 40
+}
+
+test "the integral term is frozen until the output has caught up, short of any limit" {
+  // An error of 10 °C asks for 20% more or less, which takes four steps.
+  (setpoint, caught_up, moved): (Temperature, Power, Integral) = each((510, 60, 45), (490, 20, 35))
+  var controller = settled_at(40)
+  for _ in 0..3 { controller.update(:automatic, setpoint, 500) }
+  expect controller.integral == 40
+  controller.update(:automatic, setpoint, 500)
+  expect controller.output == caught_up and controller.integral == moved
+}
