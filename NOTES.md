@@ -17,7 +17,7 @@
 - The controller follows the load's temperature. The derivative term acts on that temperature, and not on the error.
 - The integral term stays from 0 to 100%, and is also frozen while the step holds the output back. There's none in manual mode.
 - At the switch to automatic, the integral term starts at whatever keeps the output level, within its range. So far from the setpoint, the output moves on by a step a tick from the second tick.
-- A hold is timed by the schedule, and doesn't wait for the load to catch up. If it's edited while it's under way, the time already held counts.
+- A hold is timed by the schedule, and doesn't wait for the load to catch up. If it's edited while it's under way, the time already held counts. If it's deleted, that time is forgotten, unless another hold takes its place in the same save.
 - Every step takes at least one second, even a jump or `hold 0m`.
 - One wrong line rejects the whole file. So does being empty, missing, unreadable, a symbolic link or anything else but a regular file.
 - Words may be in either case, `automatic` means `auto`, and a power may have two decimals and a `%`.

@@ -24,6 +24,8 @@ pub type Schedule {
   level: Level,
 }
   claim @steps_done <= @steps.size
+  // Time that was held never carries over to some later hold.
+  claim @seconds_held == 0 or @steps.get(@steps_done) is some(:hold(_))
 
 pub fn Schedule.new(start: Degrees) -> Schedule {
   Schedule { steps: [], steps_done: 0, seconds_held: 0, level: start * parts_per_degree }
@@ -51,7 +53,7 @@ pub fn Schedule.replace_steps(edit self, take steps: List<Step>) {
 
   var kept = 0
   while kept < @steps_done and kept < steps.size and steps[kept] == @steps[kept] { kept += 1 }
-  if kept < @steps_done { @seconds_held = 0 }
+  if kept < @steps_done or steps.get(kept) is not some(:hold(_)) { @seconds_held = 0 }
   @steps_done = kept
   @steps = steps
 }

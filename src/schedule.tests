@@ -69,3 +69,13 @@ test "a step that's added to a finished schedule runs" {
   schedule.replace_steps(candling + [:ramp(100, 60)])
   expect schedule.after(1m) == (51, 4)
 }
+
+test "a hold that's deleted while it's under way doesn't shorten one that's added later" {
+  var schedule = started(candling)
+  _ = schedule.after(80m)
+  schedule.replace_steps([:ramp(80, 60)])
+  expect schedule.after(1h) == (80, none)
+  schedule.replace_steps([:ramp(80, 60), :hold(600)])
+  expect schedule.after(599s) == (80, 2)
+  expect schedule.after(1s) == (80, none)
+}
