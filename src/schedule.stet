@@ -28,10 +28,17 @@ pub type Schedule {
   claim @seconds_held == 0 or @steps.get(@steps_done) is some(:hold(_))
 
 pub fn Schedule.new(start: Degrees) -> Schedule {
+  claim result.steps.is_empty() and result.setpoint().units == start * 1000
+
   Schedule { steps: [], steps_done: 0, seconds_held: 0, level: start * parts_per_degree }
 }
 
-pub fn Schedule.setpoint(self) -> Temperature { Celsius.units(@level * 1000 / parts_per_degree) }
+pub fn Schedule.setpoint(self) -> Temperature {
+  // It's the level, rounded down to a thousandth of a degree.
+  claim result.units * 3600 <= @level * 1000 < (result.units + 1) * 3600
+
+  Celsius.units(@level * 1000 / parts_per_degree)
+}
 
 // The number of the step that's under way, counting from 1, or none if they're all done.
 pub fn Schedule.step_number(self) -> Int? {
@@ -42,11 +49,23 @@ pub fn Schedule.step_number(self) -> Int? {
 // changed, and then it goes back to the first such step.
 pub fn Schedule.replace_steps(edit self, take steps: List<Step>) {
   claim @steps == old steps
-  claim @setpoint() == (old self).setpoint()
+  claim @level == old @level and @setpoint() == (old self).setpoint()
 
   // No step counts as done unless it really was.
   claim @steps_done <= old @steps_done
   claim every i in 0..@steps_done { @steps[i] == (old @steps)[i] }
+
+  // The firing only goes back to a step that was changed or deleted.
+  claim if @steps_done < old @steps_done {
+    @steps.get(@steps_done) != (old @steps).get(@steps_done)
+  }
+
+  // The time held counts if the firing keeps its place at a hold, and otherwise it's forgotten.
+  claim if @steps_done == old @steps_done and @steps.get(@steps_done) is some(:hold(_)) {
+    @seconds_held == old @seconds_held
+  } else {
+    @seconds_held == 0
+  }
 
   // Saving the same schedule again changes nothing.
   claim if old steps == old @steps { self == old self }
@@ -70,6 +89,26 @@ pub fn Schedule.advance_one_second(edit self) {
     some(:hold(_)) | none => @level == old @level
   }
 
+  // A step ends in its last second, and the next one starts afresh. Until then, each second takes
+  // exactly one off the time that it has left.
+  claim match @steps.get(old @steps_done) {
+    some(step) => if (old self).seconds_left(step) == 1 {
+      @steps_done == old @steps_done + 1 and @seconds_held == 0
+    } else {
+      @steps_done == old @steps_done and @seconds_left(step) == (old self).seconds_left(step) - 1
+    }
+    none => self == old self
+  }
+
+  // A ramp moves at its full rate until it ends, and it ends on its target.
+  claim if @steps.get(old @steps_done) is some(:ramp(target, rate)) {
+    if @steps_done == old @steps_done {
+      (@level - old @level).abs() == rate
+    } else {
+      @setpoint().units == target * 1000
+    }
+  }
+
   step = @steps.get(@steps_done) else return
   is_done = match step {
     :ramp(target, rate) => {
@@ -90,4 +129,13 @@ pub fn Schedule.advance_one_second(edit self) {
 
 spec fn is_between(level: Int, one_end: Int, other_end: Int) -> Bool {
   one_end <= level <= other_end or other_end <= level <= one_end
+}
+
+// How long the step that's under way has still to run. Every step takes at least a second.
+spec fn Schedule.seconds_left(self, step: Step) -> Int {
+  match step {
+    :ramp(target, rate) => max(1, (target * 3600 - @level).abs().ceil_div(rate))
+    :jump(_) => 1
+    :hold(seconds) => max(1, seconds - @seconds_held)
+  }
 }
