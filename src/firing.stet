@@ -31,6 +31,7 @@ pub data Report { readings: Readings, setpoint: Temperature, output: Power, inte
 // A firing starts cold, in manual mode with the power off, until its files say otherwise.
 pub fn Firing.new(tuning: Tuning) -> Firing {
   claim result.controller.tuning == tuning and result.controller.output == 0
+  claim result.mode == :manual(0) and result.controller.integral is none
 
   cold = Kiln.new()
   Firing {
@@ -60,6 +61,11 @@ pub fn Firing.apply(edit self, file: ControlFile, contents: [u8]) {
       and identical(self, Firing { ..old self, schedule: @schedule })
   }
 
+  // The new steps go into the schedule that's running, so its rules on edits hold of the firing.
+  claim if succeeds and file is :setpoint { Schedule.replace_steps.calls.size == 1 }
+  claim before Schedule.replace_steps(running, _) { running == old @schedule }
+  claim every Schedule.replace_steps(edited, _) returned _ { edited == @schedule }
+
   match file {
     :mode => @mode = mode_file.parse(contents)
     :setpoint => @schedule.replace_steps(setpoint_file.parse(contents))
@@ -70,6 +76,7 @@ pub fn Firing.apply(edit self, file: ControlFile, contents: [u8]) {
 // controller follows is in the load.
 pub fn Firing.tick(edit self) -> Report {
   claim result.output == @controller.output and result.integral == @controller.integral
+  claim result.readings == @kiln.readings() and result.setpoint == @schedule.setpoint()
   claim @mode == old @mode and (result.integral is not none) == (@mode is :automatic)
 
   // The controller's rules hold of the numbers that are reported.
@@ -82,6 +89,25 @@ pub fn Firing.tick(edit self) -> Report {
         or (result.output == 0 and result.readings.load > result.setpoint) {
       after == before
     }
+  }
+
+  // The controller runs once, on the mode that's in force and the numbers that are reported. So all
+  // of its claims hold of the firing.
+  claim Controller.update.calls.size == 1
+  claim before Controller.update(controller) { controller == old @controller }
+  claim every Controller.update(controller, mode, setpoint, measured) returned _ {
+    controller == @controller
+      and mode == @mode
+      and setpoint == result.setpoint
+      and measured == result.readings.load
+  }
+
+  // In either mode, the clock, the schedule and the kiln all move on by one tick.
+  claim @elapsed == old @elapsed + Duration.from_seconds(@controller.tuning.tick)
+  claim Schedule.advance_one_second.calls.size == @controller.tuning.tick
+  claim @schedule.steps == old @schedule.steps and Kiln.heat.calls.size == 1
+  claim before Kiln.heat(_, power, length) {
+    power == old @controller.output and length == old @controller.tuning.tick
   }
 
   seconds = @controller.tuning.tick
