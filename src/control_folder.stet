@@ -35,6 +35,8 @@ fn all_finished() -> Map<ControlFile, Progress> {
 // Waits until the deadline, and returns the files that were saved since the last call. Fails if the
 // folder has been removed or moved.
 pub fn ControlFolder.saves_until(edit self, deadline: MonotonicTime) -> List<Save> {
+  claim never uses files except [read_finished, ControlFolder.note_changes]
+
   loop {
     time_left = deadline - glance - Clock.monotonic()
     if time_left <= 0s or tasks.is_canceled() { break }
@@ -66,6 +68,17 @@ fn ControlFolder.read(self, file: ControlFile) -> Save? {
 
 // Returns none if the file is still being written.
 fn read_finished(path: Path, name: Str, progress: Progress) -> List<u8>? {
+  // Nothing is returned if Linux says that the file has a writer, and it's asked on both sides of
+  // the read.
+  claim if succeeds and result is not none {
+    io.Folder.is_open_for_writing never returned some(true)
+  }
+
+  claim before io.Folder.read(_, file, _) { io.Folder.is_open_for_writing(_, file) called }
+  claim after io.Folder.read(_, file, _) returned _ {
+    io.Folder.is_open_for_writing(_, file) called
+  }
+
   // A Folder refuses a pipe, which would hold up the loop, and a link, whose target isn't watched.
   // It isn't kept open, since Linux would then not report the folder's removal.
   folder = io.Folder.open_to_read(path)

@@ -12,6 +12,17 @@ pub type Speed = Int where 1 <= it <= 10_000
 
 // Runs until `duration` of kiln time has gone by, or the task is canceled.
 pub fn run(folder: Path, tuning: Tuning, speed: Speed, duration: Duration) {
+  // There's one firing, with the tuning that was asked for, and only `run_tick` moves it on.
+  claim Firing.new.calls.size <= 1
+  claim before Firing.new(used) { used == tuning }
+  claim never uses Firing.tick except [run_tick]
+  claim never uses Firing.apply except [run_tick]
+
+  // A tick gets the saves that were just found.
+  claim before run_tick(_, saves) {
+    last ControlFolder.saves_until returned found and identical(found, saves)
+  }
+
   var control = ControlFolder.watch(folder)
   var firing = Firing.new(tuning)
   journal.started(folder, tuning)
@@ -22,10 +33,7 @@ pub fn run(folder: Path, tuning: Tuning, speed: Speed, duration: Duration) {
     next_tick = tick_after(next_tick, period, Clock.monotonic())
     saves = control.saves_until(next_tick)
     if tasks.is_canceled() { break }
-
-    for save in saves { apply(edit firing, save) }
-    report = firing.tick()
-    journal.ticked(firing, report)
+    run_tick(edit firing, saves)
   }
 
   journal.stopped(firing)
@@ -37,7 +45,35 @@ fn tick_after(last: MonotonicTime, period: Duration, now: MonotonicTime) -> Mono
   if now < last + period { last + period } else { now + period }
 }
 
+fn run_tick(edit firing: Firing, saves: [Save]) {
+  // Every save is applied or rejected, and so logged, before the output is chosen.
+  claim before Firing.tick(_) {
+    every save in saves {
+      any apply(_, done) returned _ { identical(done, save) }
+    }
+  }
+
+  // One output is chosen, and that's the one that's logged.
+  claim Firing.tick.calls.size == 1 and journal.ticked.calls.size == 1
+  claim before journal.ticked(_, logged) { last Firing.tick returned report and logged == report }
+
+  for save in saves { apply(edit firing, save) }
+  report = firing.tick()
+  journal.ticked(firing, report)
+}
+
 fn apply(edit firing: Firing, save: Save) {
+  // The log says that a file was applied if it was. If not, it says why, and nothing has changed.
+  claim match save.contents {
+    :read(bytes) => Firing.apply(_, save.file, bytes) called
+    :unreadable(_) => journal.unreadable(save.file) called
+  }
+
+  claim after Firing.apply(_, file, _) returned _ { journal.applied(file) called }
+  claim after Firing.apply(_, file, _) failed reason { journal.rejected(file, reason) called }
+  claim before journal.applied(file, _) { Firing.apply(_, file) returned _ }
+  claim journal.applied called or identical(firing, old firing)
+
   match save.contents {
     :read(bytes) => {
       firing.apply(save.file, bytes) catch rejection {
