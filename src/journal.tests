@@ -56,3 +56,12 @@ test "an applied schedule is logged with its size, and the step that the firing 
     "info: applied file=setpoint steps=1 step=none",
   ]
 }
+
+test "a rejection is logged with its line's number and text" {
+  line = control_text.Line { number: 137, text: "Hold 30" }
+  rejected(:setpoint, line.rejection(:bad_hold))
+  expect Log.lines == [
+    `warn: rejected file=setpoint line=137 text="Hold 30" `
+      + `reason="the time has to be whole seconds, with units as in 90s, 30m or 1h30m"`,
+  ]
+}

@@ -76,6 +76,14 @@ test "ticks keep to the speed, until a signal stops them" with scenarios {
   })
 }
 
+test "a longer tick comes less often, at the same speed" with scenarios {
+  with_files("hold 1h", "auto", () => {
+    kiln = start_command("control --speed 5 --tick 30")
+    wait(61s)
+    expect kiln.stderr().count("info: tick") == 10
+  })
+}
+
 test "the time that's lost to a suspend isn't made up" with scenarios {
   with_files("hold 1h", "auto", () => {
     kiln = start_command("control --speed 10")

@@ -193,12 +193,17 @@ test "a save that begins just as the last one is read isn't applied by half" {
 
 test "a save that begins and ends during one read isn't applied by half" {
   sim.set_max_delay(0ms)
+  are_events_lost = each(false, true)
   fire_while(() => {
     io.save("control/mode", "manual 20")
 
     // The fourth tick reads half of the next save, and finds no writer before or after.
     Fs.files["control/mode"] = copy "manual 2".bytes
-    Watch.after(500500us, :closed_after_write, "control/mode")
+    Watch.after(
+      500500us,
+      if are_events_lost { :events_lost } else { :closed_after_write },
+      "control/mode",
+    )
     _ = tasks.sleep(600ms)
     Fs.files["control/mode"] = copy "manual 25".bytes
   })

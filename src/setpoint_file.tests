@@ -29,6 +29,7 @@ test problem_with {
   "rmap to 600 at 150/h"            => :unknown_step
   "ramp to 600"                     => :unknown_step
   "ramp to 600 at 150/h hold 5m"    => :unknown_step
+  "jump to 1 000"                   => :unknown_step
   "600"                             => :unknown_step
   "ramp to 6oo at 150/h"            => :bad_target
   "ramp to 1401 at 150/h"           => :bad_target
