@@ -3,6 +3,7 @@
 ## Open questions
 - **Where does a firing go on from when its schedule is edited?** The spec only says that new values apply at the next tick. Starting over would cool a hot kiln because of a fixed comment, so the firing keeps its place. If a step that it has already finished was changed, it goes back to that step.
 - **Does the schedule wait in manual mode?** Here it runs on, so that the two files are independent and a ramp can be followed by hand.
+- **What should happen to a file when Linux won't say whether it's open,** as for another user's or one on a network disk? Rule 6 can't be kept in full there. Refusing such files would break a shared classroom folder, so a save counts once anyone closes the file or renames it into place, and half of one can be applied.
 
 ## Rules that must always hold
 1. The power is never below zero or above full.
@@ -21,8 +22,7 @@
 - Every step takes at least one second, even a jump or `hold 0m`.
 - One wrong line rejects the whole file. So does being empty, missing, unreadable, a symbolic link or anything else but a regular file.
 - Words may be in either case, `automatic` means `auto`, and a power may have two decimals and a `%`.
-- A save counts once no program has the file open for writing. If there are several in one tick, only the last is read. A file that's being saved again just as a tick reads it waits for the next tick.
-- At the start, and if Linux drops file events, both files count as saved.
-- Linux won't say who has a file open if it's another user's or on a network disk. There a save counts once the file is closed by anyone or renamed into place, so half of one can be applied.
+- A save counts once no program has the file open for writing, and nothing is logged until then. If there are several in one tick, only the last is read. A file that's being saved again just as a tick reads it waits for the next tick.
+- At the start, and if Linux drops file events, both files count as saved. After many thousands of other changes in the folder during a suspend, a save can be a tick late.
 - Ticks come at most about 1,000 times a second, whatever the speed. Time that's lost to that, or to a suspend, isn't made up.
 - `--duration` is rounded up to a whole tick, and ends the program with 0. A wrong option ends it with 2, and a control folder that's missing, removed or moved with 1.

@@ -40,19 +40,39 @@ Ctrl-C stops it. To see the whole of the example's bisque firing in a few second
 
 Temperatures are whole numbers from 0 to 1400, and rates from 1 to 9999. When you edit the schedule, the firing keeps its place and its setpoint. But if you change a step that's already done, it goes back to that step.
 
+A file that's still open for writing isn't applied until it's closed. Linux can only tell that of your own files on a local disk. With any other file, touching it or renaming it into place while it's half written applies that half.
+
 ## What's proved
 
-For any gains, temperatures and files:
+These hold for any gains, temperatures and files.
+
+**The controller**
 
 - The power stays from 0 to 100%, and never changes by more than the step in one tick.
-- In automatic mode, the integral term is frozen while the power is full and the load is too cold, or the power is off and the load is too hot.
+- In automatic mode, the integral term is frozen while the power is full and the load is too cold, or the power is off and the load is too hot. It's also frozen while the step holds the output back from going the way that the error pushes it. At other times it adds up the error, within 0 to 100%.
 - On a switch from manual to automatic, the first automatic output equals the last manual one.
+- After that, the output is as near to the sum of the three terms as the limits and the step allow. The terms use the setpoint and the load's temperature at that tick, and the derivative term counts one tick's warming, even at a switch.
+- A manual power is reached as fast as the step allows.
+
+**The schedule**
+
+- A ramp moves at exactly its rate, never passes its target, and ends when it gets there. A hold lasts exactly its time, and a jump takes one second, which is the least for any step. The schedule runs for the whole of each tick, in either mode.
+- An edit never moves the setpoint by itself. The firing keeps its place and the time that it has held, unless a step that's done was changed or deleted, and then it goes back to the first such step.
+
+**The files**
+
 - A file that doesn't parse is rejected and changes nothing. One that parses is accepted. Which texts parse, and what they mean, is only tested.
-- A ramp never passes its target or goes faster than its rate.
+- Each save that was found for a tick is applied or rejected, and handed to the log as such, before that tick's output is chosen. Finding the saves, and writing the log's lines, are only tested.
+- Linux is asked whether a file is open for writing before it's read and again afterward, and the read is dropped if either answer is yes. A save that begins and ends between the two questions is caught by its events, which is only tested.
 
 ## What's only tested
 
-- Noticing saves, applying them at the next tick, waiting for a file that's half written, and logging a file before the output that it causes. These are tested on a fake disk and with real files.
-- That the log shows the numbers which the controller worked out.
-- The PID arithmetic, the timing of the steps, and that the default gains follow a bisque schedule to within 8 °C.
-- The thermal model. It's plausible for a studio kiln, but isn't fitted to a real one. That its temperatures stay from 0 to 2000 °C is checked at each tick.
+- Noticing a file that's saved, moved, linked or removed in time for the next tick, and waiting for one that's half written. These are tested on a fake disk and with real files.
+- That the log shows each number which the controller worked out under the right name, and each rejection's line and reason.
+- The options, the signals, the pace of the ticks, and not catching up after a suspend. The pace is tested on a simulated clock.
+- That the default gains follow a bisque schedule to within 8 °C.
+- The thermal model. It's plausible for a studio kiln, but isn't fitted to a real one.
+
+## What's checked as it runs
+
+- The model's temperatures stay from 0 to 2000 °C. The program would stop at a tick where one didn't, and the proofs say nothing about that tick.
