@@ -32,6 +32,7 @@ pub data Report { readings: Readings, setpoint: Temperature, output: Power, inte
 pub fn Firing.new(tuning: Tuning) -> Firing {
   claim result.controller.tuning == tuning and result.controller.output == 0
   claim result.mode == :manual(0) and result.controller.integral is none
+  claim result.controller == Controller.new(tuning, result.kiln.readings().load)
 
   cold = Kiln.new()
   Firing {
@@ -105,6 +106,15 @@ pub fn Firing.tick(edit self) -> Report {
   // In either mode, the clock, the schedule and the kiln all move on by one tick.
   claim @elapsed == old @elapsed + Duration.from_seconds(@controller.tuning.tick)
   claim Schedule.advance_one_second.calls.size == @controller.tuning.tick
+  claim last Schedule.advance_one_second(advanced) returned _ and advanced == @schedule
+  claim before Schedule.advance_one_second(running) {
+    if Schedule.advance_one_second called {
+      last Schedule.advance_one_second(advanced) returned _ and advanced == running
+    } else {
+      running == old @schedule
+    }
+  }
+
   claim @schedule.steps == old @schedule.steps and Kiln.heat.calls.size == 1
   claim before Kiln.heat(_, power, length) {
     power == old @controller.output and length == old @controller.tuning.tick
@@ -112,7 +122,13 @@ pub fn Firing.tick(edit self) -> Report {
 
   seconds = @controller.tuning.tick
   @kiln.heat(@controller.output, seconds)
-  for _ in 0..seconds { @schedule.advance_one_second() }
+  for second in 0..seconds {
+    invariant second == 0
+      or (last Schedule.advance_one_second(advanced) returned _ and advanced == @schedule)
+
+    @schedule.advance_one_second()
+  }
+
   @elapsed += Duration.from_seconds(seconds)
 
   readings = @kiln.readings()

@@ -72,6 +72,7 @@ fn apply(edit firing: Firing, save: Save) {
   claim after Firing.apply(_, file, _) returned _ { journal.applied(file) called }
   claim after Firing.apply(_, file, _) failed reason { journal.rejected(file, reason) called }
   claim before journal.applied(file, _) { Firing.apply(_, file) returned _ }
+  claim every Firing.apply(changed) returned _ { identical(changed, firing) }
   claim journal.applied called or identical(firing, old firing)
 
   match save.contents {
