@@ -49,6 +49,20 @@ test "taking over far above the setpoint doesn't overfire the next target" {
   expect firing.run_for(3h).all(report => report.excess() < 8)
 }
 
+test "taking over a warm kiln doesn't boil the ware that's then candled at 90 °C" {
+  var firing = Firing.new(pid.default_tuning)
+  firing.apply(:mode, "manual 30")
+  _ = firing.run_for(20m)
+  firing.apply(:mode, each("manual 0", "manual 10"))
+  _ = firing.run_for(10m)
+
+  // The setpoint is still at 20 °C, which is some 40 °C below the load.
+  firing.apply(:mode, "auto")
+  _ = firing.run_for(1m)
+  firing.apply(:setpoint, "jump to 90")
+  expect firing.run_for(2h).all(report => report.excess() < 8)
+}
+
 test "a typo in the last line keeps the whole of the old schedule" {
   var firing = automatic("ramp to 600 at 360/h")
   expect firing.apply(:setpoint, "jump to 900\nhlod 5m") fails control_text.Rejection { .. }
