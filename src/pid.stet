@@ -63,6 +63,13 @@ pub fn Controller.update(edit self, mode: Mode, setpoint: Temperature, measured:
     (after <= before or measured < setpoint) and (after >= before or measured > setpoint)
   }
 
+  // The switch doesn't wind it up either. It only starts above the manual power if the elements
+  // are on, and it takes just that much to keep them as they are.
+  claim if old @integral is none and @integral is some(after) {
+    after.units <= @output.units * 10_000
+      or (@output > 0 and (old self).demand(after, setpoint, measured) == @output.units)
+  }
+
   // A manual power is reached as fast as the step allows, and is never overshot.
   claim if mode is :manual(power) {
     @output == power
