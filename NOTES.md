@@ -17,7 +17,7 @@
 - The kiln starts at 20 °C, in manual mode with the power off. It stays off until it has a valid mode file, and a first mode of `auto` counts as a switch from manual, so its first output is 0.
 - The controller follows the load's temperature. The derivative term acts on that temperature, and not on the error.
 - The integral term stays from 0 to 100%, and is also frozen while the step holds the output back. There's none in manual mode.
-- At the switch to automatic, the integral term starts at whatever keeps the output level, within its range. So far from the setpoint, the output moves on by a step a tick from the second tick.
+- At the switch to automatic, the integral term starts at the least that keeps the output level. If nothing in its range does, it starts at 0 for a load that's too cold, and at the manual power for one that's too hot. So far from the setpoint, the output moves on by a step a tick from the second tick.
 - A hold is timed by the schedule, and doesn't wait for the load to catch up. If it's edited while it's under way, the time already held counts. If it's deleted, that time is forgotten, unless another hold takes its place in the same save.
 - Every step takes at least one second, even a jump or `hold 0m`.
 - One wrong line rejects the whole file. So does being empty, missing, unreadable, a symbolic link or anything else but a regular file.

@@ -50,7 +50,7 @@ These hold for any gains, temperatures and files.
 
 - The power stays from 0 to 100%, and never changes by more than the step in one tick.
 - In automatic mode, the integral term is frozen while the power is full and the load is too cold, or the power is off and the load is too hot. It's also frozen while the step holds the output back from going the way that the error pushes it. At other times it adds up the error, within 0 to 100%.
-- On a switch from manual to automatic, the first automatic output equals the last manual one.
+- On a switch from manual to automatic, the first automatic output equals the last manual one. The integral term only starts above that power if it takes that much to keep the elements on as they are.
 - After that, the output is as near to the sum of the three terms as the limits and the step allow. The terms use the setpoint and the load's temperature at that tick, and the derivative term counts one tick's warming, even at a switch.
 - A manual power is reached as fast as the step allows.
 

@@ -80,10 +80,15 @@ pub fn Controller.update(edit self, mode: Mode, setpoint: Temperature, measured:
   // In either mode, the next tick's derivative term starts from this temperature.
   claim @last_measured == measured
 
-  // At the switch, the integral term is what keeps the output level, as far as its range allows.
+  // At the switch, the integral term is the least that keeps the output level. If the kiln is too
+  // hot for any to do that, it's the manual power.
   claim if old @integral is none and @integral is some(after) {
-    after.units
-      == nearest(@output.units * 10_000 - (old self).feedback(setpoint, measured), 0, full_term)
+    needed = @output.units * 10_000 - (old self).feedback(setpoint, measured)
+    if @output == 0 or needed < 0 {
+      after == 0
+    } else {
+      after.units == (if needed <= full_term { needed } else { @output.units * 10_000 })
+    }
   }
 
   // After that, the output is as near to the sum of the three terms as the limits and step allow.
@@ -117,7 +122,7 @@ pub fn Controller.update(edit self, mode: Mode, setpoint: Temperature, measured:
       @integral = none
     }
     // The output stays as it is, and the integral term starts with what the other two leave of it.
-    (:automatic, none) => @integral = limit_integral(as_term(@output) - feedback)
+    (:automatic, none) => @integral = starting_integral(@output, as_term(@output) - feedback)
     (:automatic, some(integral)) => {
       demand = as_percent(feedback + integral)
       @output = step_toward(@output, demand.clamp(0, 100), @tuning.max_step)
@@ -137,8 +142,12 @@ fn is_held_back(output: Power, demand: Percent, error: Celsius) -> Bool {
   if error > 0 { output == 100 or output < demand } else { output == 0 or output > demand }
 }
 
-// A switch to automatic far from the setpoint would otherwise leave an integral term of many times
-// full power, which would take hours to unwind.
+// It's no use raising the integral term for an output that's off, or that will fall anyway. It
+// would stay frozen there while the kiln cooled, and then overfire the next target.
+fn starting_integral(output: Power, needed: Term) -> Integral {
+  if output == 0 or needed > 100 { as_term(output) } else { limit_integral(needed) }
+}
+
 fn limit_integral(term: Term) -> Integral { term.clamp(0, 100) }
 
 // The difference between two temperatures.

@@ -56,6 +56,15 @@ test "the switch to automatic keeps the output, and not the power that was asked
   expect controller.output == 20
 }
 
+test "above the setpoint, the integral term only starts high if that keeps the elements steady" {
+  (power, setpoint, integral): (Power, Temperature, Integral) =
+    each((40, 490, 60), (40, 470, 100), (40, 469, 40), (0, 490, 0))
+  var controller = settled_at(power)
+  controller.update(:manual(power), setpoint, 500)
+  controller.update(:automatic, setpoint, 500)
+  expect controller.output == power and controller.integral == integral
+}
+
 test "near the setpoint, the tick after the switch has no bump either" {
   var controller = settled_at(40)
   controller.update(:manual(40), 510, 500)
