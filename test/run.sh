@@ -121,6 +121,12 @@ touch -cm control/mode
 kill -CONT "$kiln"
 await 'applied file=mode mode=manual power=70.00'
 
+# A file can be saved under another of its names, which Linux doesn't report to this folder.
+ln control/mode library
+await_two_more_ticks
+echo 'manual 60' > library
+await 'applied file=mode mode=manual power=60.00'
+
 kill -TERM "$kiln"
 expect_exit 143
 await 'info: stopped'
