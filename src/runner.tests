@@ -301,6 +301,50 @@ test "both files are read again if the system loses events" {
   expect column("setpoint") == "100 100 100 50 50 50 50 50 50 50"
 }
 
+// Changes a file with no event, as a save through a hard link or from another machine does.
+fn save_unreported(path: Str, text: Str) { Fs.files[path] = copy text.bytes }
+
+type Way = replace | rewrite | unreported
+type Whole = Int where 10 <= it <= 12
+type Edits = List<(Way, Whole)?> where it.size <= 6
+
+test "however the files are saved, each tick follows them and logs each save once" (edits: Edits) {
+  var power = 10, powers: List<Int> = [10, 10, 10], saves = 0
+  for tick in 0..7 {
+    if edits.get(tick) is some(some((way, saved))) {
+      if way is not :unreported or saved != power { saves += 1 }
+      power = saved
+    }
+
+    powers.push(power)
+  }
+
+  fire_while(
+    () => for edit_made in edits {
+      if edit_made is some((way, saved)) {
+        for (name, text) in [("mode", "manual {saved}"), ("setpoint", "jump to {saved}0")] {
+          match way {
+            :replace => io.save("control/{name}", text)
+            :rewrite => {
+              file = io.open_to_write("control/{name}")
+              file.write_at(0, text)
+              file.close()
+            }
+            :unreported => save_unreported("control/{name}", text)
+          }
+        }
+      }
+
+      _ = tasks.sleep(1s)
+    }
+  )
+
+  expect column("output") == "5 " + powers[1..].map(n => "{n}").join(" ")
+  expect column("setpoint") == powers.map(n => "{n}0").join(" ")
+  expect Log.lines.count(line => line.starts_with("info: applied")) == 2 + 2 * saves
+  expect warnings().is_empty()
+}
+
 test "the firing stops if its folder is removed" {
   expect fire_while(() => io.remove_tree("control")) fails io.Error { reason: :missing, .. }
   expect column("output") == "5 10 10"
