@@ -23,6 +23,7 @@
 - One wrong line rejects the whole file. So does being empty, missing, unreadable, a symbolic link or anything else but a regular file.
 - Words may be in either case, `automatic` means `auto`, and a power may have two decimals and a `%`.
 - A save counts once no program has the file open for writing, and nothing is logged until then. If there are several in one tick, only the last is read. A file that's being saved again just as a tick reads it waits for the next tick.
+- A change that Linux doesn't report, as through a hard link or from another machine, counts as a save too. So does becoming readable or unreadable. If Linux won't say whether that file is open, it first has to be still for a second.
 - At the start, and if Linux drops file events, both files count as saved. After many thousands of other changes in the folder during a suspend, a save can be a tick late.
 - Ticks come at most about 1,000 times a second, whatever the speed. Time that's lost to that, or to a suspend, isn't made up.
 - `--duration` is rounded up to a whole tick, and ends the program with 0. A wrong option ends it with 2, and a control folder that's missing, removed or moved with 1.

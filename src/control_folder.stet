@@ -14,10 +14,16 @@ pub type ControlFolder {
   watch: TreeWatch,
   // The files that have changed since they were last read.
   unread: Map<ControlFile, Progress>,
+  // What each file held at the last look, which may have been half of a save.
+  seen: Map<ControlFile, Contents>,
 }
 
-// How far a save seems to have got, going by the file's last event.
-type Progress = writing | finished
+// How far a save seems to have got, going by the file's last event, or by when it last changed if
+// there was no event.
+type Progress = writing | finished | unreported(changed_at: MonotonicTime)
+
+// With nothing else to go by, a save counts as over once the file has been still for this long.
+const settling_time = 1s
 
 // A wait with a time limit of zero doesn't look for changes at all, so this is used in its place.
 const glance = 1ms
@@ -25,7 +31,7 @@ const glance = 1ms
 // Both files count as saved at first, so the first tick reads them.
 pub fn ControlFolder.watch(path: Path) -> ControlFolder {
   watch = file_watch.watch_tree_filtered(path, [], (name, _) => file_named(name) is none)
-  ControlFolder { path, watch, unread: all_finished() }
+  ControlFolder { path, watch, unread: all_finished(), seen: Map() }
 }
 
 fn all_finished() -> Map<ControlFile, Progress> {
@@ -35,7 +41,11 @@ fn all_finished() -> Map<ControlFile, Progress> {
 // Waits until the deadline, and returns the files that were saved since the last call. Fails if the
 // folder has been removed or moved.
 pub fn ControlFolder.saves_until(edit self, deadline: MonotonicTime) -> List<Save> {
-  claim never uses files except [read_finished, ControlFolder.note_changes]
+  claim never uses files except [
+    read_finished,
+    ControlFolder.note_changes,
+    ControlFolder.look_for_change,
+  ]
 
   loop {
     time_left = deadline - glance - Clock.monotonic()
@@ -44,14 +54,17 @@ pub fn ControlFolder.saves_until(edit self, deadline: MonotonicTime) -> List<Sav
   }
 
   // This finds the saves that were made while the program was suspended or running late.
-  _ = @note_changes(glance)
+  _ = @catch_up()
   var saves = ControlFile.all.filter_map(file => @read(file))
   if saves.is_empty() { return [] }
-  for save in saves { @unread.swap_remove(save.file) }
+  for save in saves {
+    @unread.swap_remove(save.file)
+    if save.contents is :read(_) { @seen[save.file] = save.contents }
+  }
 
   // If another save began meanwhile, what was read may be half of it, such as "manual 5" for
   // "manual 50". The file is read again when that save ends.
-  changed = @note_changes(glance)
+  changed = @catch_up()
   saves.retain(save => not changed.has(save.file))
   saves
 }
@@ -90,10 +103,40 @@ fn read_finished(path: Path, name: Str, progress: Progress) -> List<u8>? {
   bytes
 }
 
-// Events only decide if Linux can't say whether the file is open. The close that they report may be
+// Its progress only decides if Linux can't say whether the file is open. A reported close may be
 // another program's, a file can be renamed while it's open, and one can be changed without a close.
 fn is_being_written(is_open: Bool?, progress: Progress) -> Bool {
-  is_open else (progress is :writing)
+  is_open else match progress {
+    :writing => true
+    :finished => false
+    :unreported(changed_at) => Clock.monotonic() - changed_at < settling_time
+  }
+}
+
+// Notes the changes that have been made by now, and returns the files that they affect.
+fn ControlFolder.catch_up(edit self) -> Set<ControlFile> {
+  var changed = @note_changes(glance)
+  for file in ControlFile.all {
+    if @look_for_change(file) { changed.add(file) }
+  }
+
+  changed
+}
+
+// Returns whether the file differs from the last look. A save through a hard link, or from another
+// machine, causes no event, so this is the only sign of it.
+fn ControlFolder.look_for_change(edit self, file: ControlFile) -> Bool {
+  contents = Contents.read(io.Folder.open_to_read(@path).read(file.name)) catch error {
+    :unreadable(error)
+  }
+
+  if @seen.get(file) == contents { return false }
+  @seen[file] = contents
+  if @unread.get(file) is none | some(:unreported(_)) {
+    @unread[file] = :unreported(Clock.monotonic())
+  }
+
+  true
 }
 
 // Waits up to `limit` for some changes, and returns the files whose contents they may affect.

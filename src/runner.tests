@@ -345,6 +345,57 @@ test "however the files are saved, each tick follows them and logs each save onc
   expect warnings().is_empty()
 }
 
+test "a save with no event waits for its writer" {
+  file_details.make_hard_link("control/mode", "library")
+  fire_while(() => {
+    file = io.open_to_write("library")
+    save_unreported("control/mode", "manual 2")
+    _ = tasks.sleep(2s)
+    save_unreported("control/mode", "manual 25")
+    drop(file)
+  })
+
+  expect column("output") == "5 10 10 10 10 15 20 25 25 25" and warnings().is_empty()
+}
+
+test "a quick save with no event isn't applied by half, wherever it falls in a tick's reading" {
+  sim.set_max_delay(0ms)
+  start = 500us * each(990..1010)
+  fire_while(() => {
+    save_unreported("control/mode", "manual 20")
+    _ = tasks.sleep(start)
+    save_unreported("control/mode", "manual 2")
+    _ = tasks.sleep(600us)
+    save_unreported("control/mode", "manual 25")
+  })
+
+  expect ["5 10 10 15 20 25 25 25 25 25", "5 10 10 10 15 20 25 25 25 25"].has(column("output"))
+}
+
+test "a save with no event has to be still for a second, if Linux won't say whether it's open" {
+  sim.set_max_delay(0ms)
+  hide_writers()
+  fire_while(() => {
+    save_unreported("control/mode", "manual 2")
+    _ = tasks.sleep(1s)
+    save_unreported("control/mode", "manual 25")
+  })
+
+  expect column("output") == "5 10 10 10 10 15 20 25 25 25" and warnings().is_empty()
+}
+
+test "a save that couldn't be read is applied once it can be" {
+  fire_while(() => {
+    io.save("control/mode", "manual 20")
+    file_details.chmod("control/mode", 0o200)
+    _ = tasks.sleep(2s)
+    file_details.chmod("control/mode", 0o600)
+  })
+
+  expect column("output") == "5 10 10 10 10 15 20 20 20 20"
+  expect warnings() == [`warn: rejected file=mode reason="access is denied"`]
+}
+
 test "the firing stops if its folder is removed" {
   expect fire_while(() => io.remove_tree("control")) fails io.Error { reason: :missing, .. }
   expect column("output") == "5 10 10"

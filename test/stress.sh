@@ -13,7 +13,8 @@ echo 'manual 50' > control/mode
 grep -q 'applied file=setpoint steps=200000 step=1' log
 
 # The mode is rewritten in two pieces, again and again, and the first piece is valid by itself.
-# Another program touches the file between the pieces of one save in six.
+# Another program touches the file between the pieces of one save, and others go by a hard link.
+ln control/mode library
 echo 'jump to 100' > control/setpoint
 "$PROGRAM" control --speed 2000 --duration 3h 2> log &
 kiln=$!
@@ -21,6 +22,7 @@ until grep -q 'info: tick' log; do kill -0 "$kiln"; sleep 0.01; done
 while kill -0 "$kiln" 2> /dev/null; do
   for _ in 1 2 3 4 5; do { printf 'manual 5'; printf '0\n'; } > control/mode; done
   { printf 'manual 5'; touch control/mode; printf '0\n'; } > control/mode
+  for _ in 1 2 3 4 5; do { printf 'manual 5'; printf '0\n'; } > library; done
   sleep 0.01
   echo auto > control/mode
   sleep 0.01
