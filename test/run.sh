@@ -135,3 +135,24 @@ start
 mv control elsewhere
 expect_exit 1
 await 'kiln: "control": no such file or folder'
+
+# It also stops if its folder is swapped for another in a way that Linux doesn't report: by a link
+# that's pointed elsewhere, or by removing a folder that a shell is in.
+cp -r elsewhere second
+ln -s elsewhere control
+start
+ln -sfn second control
+await 'kiln: "control": no such file or folder'
+expect_exit 1
+
+rm control
+mv second control
+exec 3< control
+start
+rm control/*
+sleep 0.5
+rmdir control
+mkdir control
+await 'kiln: "control": no such file or folder'
+expect_exit 1
+exec 3<&-
