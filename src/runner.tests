@@ -27,10 +27,12 @@ AsLines is Log {
 }
 
 // Runs ten ticks. The operator starts halfway between the third and the fourth.
-fn fire_while(operator: concurrent fn() fails io.Error) {
+fn fire_while(operator: concurrent fn() fails io.Error) { fire_in("control", operator) }
+
+fn fire_in(folder: Path, operator: concurrent fn() fails io.Error) {
   with Log = AsLines {} {
     _ = tasks.all(
-      () => run("control", pid.default_tuning, 10, 100s),
+      () => run(folder, pid.default_tuning, 10, 100s),
       () => {
         _ = tasks.sleep(3.5s)
         operator()
@@ -399,6 +401,24 @@ test "a save that couldn't be read is applied once it can be" {
 test "the firing stops if its folder is removed" {
   expect fire_while(() => io.remove_tree("control")) fails io.Error { reason: :missing, .. }
   expect column("output") == "5 10 10"
+}
+
+test "the firing stops once its path doesn't lead to its folder, whichever part was moved" {
+  io.make_folders("studio/kilns")
+  io.rename("control", "studio/kilns/control")
+  file_details.make_symlink("kilns", "studio/current")
+
+  moved: Path = each("studio", "studio/current", "studio/kilns", "studio/kilns/control")
+  afterward = each("gone", "replaced")
+  expect fire_in("studio/current/control", () => {
+    io.rename(moved, "aside")
+    if afterward == "replaced" {
+      if not io.exists("studio/kilns") { io.make_folders("studio/kilns") }
+      io.make_folders("studio/current/control")
+    }
+  }) fails io.Error { reason: :missing, .. }
+
+  expect column("output") == "5 10 10" and warnings().is_empty()
 }
 
 test "a tick that's a little late doesn't shift the ones after it" {
