@@ -26,4 +26,4 @@
 - A change that Linux doesn't report, as through a hard link or from another machine, counts as a save too. So does becoming readable or unreadable. If Linux won't say whether that file is open, it first has to be still for a second.
 - At the start, and if Linux drops file events, both files count as saved. After many thousands of other changes in the folder during a suspend, a save can be a tick late.
 - Ticks come at most about 1,000 times a second, whatever the speed. Time that's lost to that, or to a suspend, isn't made up.
-- `--duration` is rounded up to a whole tick, and ends the program with 0. A wrong option ends it with 2, and a control folder that's missing, removed or moved with 1.
+- `--duration` is rounded up to a whole tick, and ends the program with 0. A wrong option ends it with 2, and a control folder that's missing with 1. So does one that its path no longer leads to, as when it's removed, moved or swapped for another.

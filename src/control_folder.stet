@@ -12,6 +12,8 @@ pub data Save { file: ControlFile, contents: Contents }
 pub type ControlFolder {
   path: Path,
   watch: TreeWatch,
+  // The folder that the path led to when the watch began.
+  watched: io.Stat,
   // The files that have changed since they were last read.
   unread: Map<ControlFile, Progress>,
   // What each file held at the last look, which may have been half of a save.
@@ -31,7 +33,8 @@ const glance = 1ms
 // Both files count as saved at first, so the first tick reads them.
 pub fn ControlFolder.watch(path: Path) -> ControlFolder {
   watch = file_watch.watch_tree_filtered(path, [], (name, _) => file_named(name) is none)
-  ControlFolder { path, watch, unread: all_finished(), seen: Map() }
+  watched = io.stat(path) else fail io.error(path, :missing)
+  ControlFolder { path, watch, watched, unread: all_finished(), seen: Map() }
 }
 
 fn all_finished() -> Map<ControlFile, Progress> {
@@ -45,6 +48,7 @@ pub fn ControlFolder.saves_until(edit self, deadline: MonotonicTime) -> List<Sav
     read_finished,
     ControlFolder.note_changes,
     ControlFolder.look_for_change,
+    ControlFolder.is_gone,
   ]
 
   loop {
@@ -120,7 +124,20 @@ fn ControlFolder.catch_up(edit self) -> Set<ControlFile> {
     if @look_for_change(file) { changed.add(file) }
   }
 
+  if @is_gone() { fail io.error(@path, :missing) }
   changed
+}
+
+// Linux doesn't report that a folder above was moved, that a link on the way was repointed, or that
+// the folder was removed while a program was in it.
+fn ControlFolder.is_gone(self) -> Bool {
+  {
+    _ = io.real_path(@path)  // A removed folder is still found as ".", but has no real path.
+    not (io.stat(@path) is some(found) and found.is_same_file(@watched))
+  } catch error {
+    // Any other failure may pass, and meanwhile the files are rejected with its reason.
+    error.reason is :missing | :not_folder
+  }
 }
 
 // Returns whether the file differs from the last look. A save through a hard link, or from another

@@ -156,3 +156,21 @@ mkdir control
 await 'kiln: "control": no such file or folder'
 expect_exit 1
 exec 3<&-
+
+# The program may be in the folder itself. Moving one above it then does no harm.
+mkdir studio
+mv elsewhere studio/control
+: > log
+seen=0
+(cd studio/control && exec "$PROGRAM" . --speed 500 --duration 24h) 2>> log &
+kiln=$!
+await 'info: tick'
+mv studio school
+await_two_more_ticks
+echo 'manual 30' > school/control/mode
+await 'applied file=mode mode=manual power=30.00'
+rm school/control/*
+sleep 0.5
+rmdir school/control
+await 'kiln: ".": no such file or folder'
+expect_exit 1
