@@ -12,6 +12,12 @@ echo 'manual 50' > control/mode
 "$PROGRAM" control --speed 10000 --duration 10s 2> log
 grep -q 'applied file=setpoint steps=200000 step=1' log
 
+# A file that's larger than memory is rejected like any other. This one takes no room on the disk.
+truncate -s 200G control/setpoint
+"$PROGRAM" control --speed 10000 --duration 10s 2> log
+grep -q 'rejected file=setpoint reason=".*too large' log
+grep -q 'info: tick.*output=5.00' log
+
 # The mode is rewritten in two pieces, again and again, and the first piece is valid by itself.
 # Another program touches the file between the pieces of one save, and others go by a hard link.
 ln control/mode library
