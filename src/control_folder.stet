@@ -51,6 +51,9 @@ pub fn ControlFolder.saves_until(edit self, deadline: MonotonicTime) -> List<Sav
     ControlFolder.is_gone,
   ]
 
+  // No file is large enough to use up the memory, or to hold up the ticks for long.
+  claim before io.Folder.read(_, _, max_bytes) { max_bytes <= 10_000_000 }
+
   loop {
     time_left = deadline - glance - Clock.monotonic()
     if time_left <= 0s or tasks.is_canceled() { break }
