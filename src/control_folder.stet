@@ -27,6 +27,9 @@ type Progress = writing | finished | unreported(changed_at: MonotonicTime)
 // With nothing else to go by, a save counts as over once the file has been still for this long.
 const settling_time = 1s
 
+// This is room for some 400,000 steps.
+const max_file_bytes = 10_000_000
+
 // A wait with a time limit of zero doesn't look for changes at all, so this is used in its place.
 const glance = 1ms
 
@@ -103,7 +106,7 @@ fn read_finished(path: Path, name: Str, progress: Progress) -> List<u8>? {
   // It isn't kept open, since Linux would then not report the folder's removal.
   folder = io.Folder.open_to_read(path)
   if is_being_written(folder.is_open_for_writing(name), progress) { return none }
-  bytes = folder.read(name)
+  bytes = folder.read(name, max_file_bytes)
 
   // A writer that came during the read may not have caused an event yet.
   if is_being_written(folder.is_open_for_writing(name), progress) { return none }
@@ -146,7 +149,9 @@ fn ControlFolder.is_gone(self) -> Bool {
 // Returns whether the file differs from the last look. A save through a hard link, or from another
 // machine, causes no event, so this is the only sign of it.
 fn ControlFolder.look_for_change(edit self, file: ControlFile) -> Bool {
-  contents = Contents.read(io.Folder.open_to_read(@path).read(file.name)) catch error {
+  contents = Contents.read(
+    io.Folder.open_to_read(@path).read(file.name, max_file_bytes)
+  ) catch error {
     :unreadable(error)
   }
 

@@ -12,6 +12,11 @@ echo 'manual 50' > control/mode
 "$PROGRAM" control --speed 10000 --duration 10s 2> log
 grep -q 'applied file=setpoint steps=200000 step=1' log
 
+# The largest file that's allowed has 10 MB.
+{ head -c 9999990 /dev/zero | tr '\0' '\n'; echo 'jump to 5'; } > control/setpoint
+"$PROGRAM" control --speed 10000 --duration 10s 2> log
+grep -q 'applied file=setpoint steps=1 step=1' log
+
 # A file that's larger than memory is rejected like any other. This one takes no room on the disk.
 truncate -s 200G control/setpoint
 "$PROGRAM" control --speed 10000 --duration 10s 2> log
