@@ -131,6 +131,13 @@ kill -TERM "$kiln"
 expect_exit 143
 await 'info: stopped'
 
+# It stops when its log can't be written, whether the reader has gone or the disk is full.
+{ timeout 20 "$PROGRAM" control --speed 500 2>&1 || echo $? > code; } | grep -q 'info: tick'
+[ "$(cat code)" = 141 ] || { echo "a closed pipe gave exit code $(cat code)"; exit 1; }
+"$PROGRAM" control --speed 500 --duration 1m 2> /dev/full &
+kiln=$!
+expect_exit 1
+
 start
 mv control elsewhere
 expect_exit 1
