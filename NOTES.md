@@ -27,3 +27,4 @@
 - At the start, and if Linux drops file events, both files count as saved. After many thousands of other changes in the folder during a suspend, a save can be a tick late.
 - Ticks come at most about 1,000 times a second, whatever the speed. Time that's lost to that, or to a suspend, isn't made up.
 - `--duration` is rounded up to a whole tick, and ends the program with 0. A wrong option ends it with 2, and a control folder that's missing with 1. So does one that its path no longer leads to, as when it's removed, moved or swapped for another.
+- If the log can't be written, the program ends: with 141 for a closed pipe, and otherwise with 1.

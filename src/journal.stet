@@ -3,11 +3,30 @@ must only panic explicitly
 
 import io
 import logging
+import system
+import tasks
 import ./control_text { Rejection }
 import ./firing { ControlFile, Firing, Report }
 import ./pid { Integral, Mode, Tuning }
 import ./schedule { Schedule }
 import ./units { Percent, Temperature }
+
+// The log is all that a firing makes, so the program ends if it can't be written. The usual log
+// would drop the line. There's nowhere to say why, so only the exit code does.
+pub data WriteOrQuit {}
+
+pub WriteOrQuit is Log {
+  forward is_enabled
+  fn record(self, record: system.LogRecord) { @line(record.text()) }
+
+  fn line(self, line: LogLine) {
+    match Stderr.write(concat([line.unquoted(), "\n"])) {
+      :done => {}
+      :failed(:closed) => tasks.quit(141)  // A shell expects this code for a closed pipe.
+      :failed(_) => tasks.quit(1)
+    }
+  }
+}
 
 pub fn started(folder: Path, tuning: Tuning) {
   logging.info("started", [

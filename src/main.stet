@@ -6,6 +6,7 @@ must only panic explicitly
 import cli
 import io
 import sockets
+import ./journal
 import ./pid { Gain, MaxStep, Tuning, default_tuning }
 import ./runner { Speed }
 import ./units { TickSeconds }
@@ -37,8 +38,10 @@ fn main() -> u8 {
   tuning = Tuning { kp, ki, kd, max_step, tick }
 
   (exit_code, received) = sockets.until_signal([:int, :term, :hup], 5s, () => {
-    runner.run(folder.path(), tuning, speed, duration else forever) catch e {
-      return io.report(1, "kiln: {e}")
+    with Log = journal.WriteOrQuit {} {
+      runner.run(folder.path(), tuning, speed, duration else forever) catch e {
+        return io.report(1, "kiln: {e}")
+      }
     }
 
     0
