@@ -42,6 +42,8 @@ test problem_with {
   "hold"                            => :bad_hold
   "hold 30"                         => :bad_hold
   "hold 30ms"                       => :bad_hold
+  "hold 30ns"                       => :bad_hold
+  "hold 1h30ns"                     => :bad_hold
   "hold -5m"                        => :bad_hold
   "hold 99999999999999999999h"      => :bad_hold
 }
