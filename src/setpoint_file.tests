@@ -47,3 +47,14 @@ test problem_with {
   "hold -5m"                        => :bad_hold
   "hold 99999999999999999999h"      => :bad_hold
 }
+
+type Letter = u8 where 'a' <= it <= 'z'
+
+test "a hold with a slip in its unit is rejected, unless that makes another real unit" (
+  slip: Letter,
+  count: u16,
+) {
+  unit = each("{Char(slip)}", "{Char(slip)}s", "m{Char(slip)}", "h{Char(slip)}")
+  if ["s", "m", "h", "hr", "d", "w", "y"].has(unit) { return }
+  expect problem_with(each("hold {count}{unit}", "hold 1h {count} {unit}")) == :bad_hold
+}
