@@ -29,9 +29,16 @@ fn parse_rate(word: Str) -> DegreesPerHour? {
   DegreesPerHour.of(try digits.parse_digits(10))
 }
 
-// A part of a second is refused, since "30ms" is surely a slip for "30m".
+const in_numbers = ascii_set("0123456789.+- ")
+
+// A part of a second is refused, since "30ms" is surely a slip for "30m". The units are checked as
+// well as the length, which is rounded down to a microsecond.
 fn parse_seconds(text: Str) -> Size? {
   length = try time.parse_duration(text)
+  for unit in text.split_in(in_numbers) {
+    if not unit.is_empty() and (try time.parse_duration("1{unit}")) < 1s { return none }
+  }
+
   if Duration.from_seconds(length.seconds()) != length { return none }
   Size.of(length.seconds())
 }

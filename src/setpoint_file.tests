@@ -26,6 +26,8 @@ fn problem_with(step: Str) -> control_text.Problem? {
 
 test problem_with {
   "ramp to 1400 at 9999/h"          => none
+  "hold 1.5h"                       => none
+  "hold 2 hours 5 mins"             => none
   "rmap to 600 at 150/h"            => :unknown_step
   "ramp to 600"                     => :unknown_step
   "ramp to 600 at 150/h hold 5m"    => :unknown_step
@@ -44,6 +46,7 @@ test problem_with {
   "hold 30ms"                       => :bad_hold
   "hold 30ns"                       => :bad_hold
   "hold 1h30ns"                     => :bad_hold
+  "hold 0.5s"                       => :bad_hold
   "hold -5m"                        => :bad_hold
   "hold 99999999999999999999h"      => :bad_hold
 }
