@@ -7,6 +7,11 @@ test "a file from a Windows editor reads the same" {
   expect instructions("\u{feff}one\r\ntwo\r\n") == instructions("one\ntwo\n")
 }
 
+test "a comment ends at a carriage return, and doesn't hide the steps after it" {
+  expect instructions("one  # why\rtwo\r")
+    == [Line { number: 1, text: "one" }, Line { number: 2, text: "two" }]
+}
+
 test "words are in lower case, however they're spaced" {
   expect Line { number: 1, text: "Manual \t 40" }.words() == ["manual", "40"]
 }
