@@ -21,3 +21,20 @@ test "a file with no instructions is rejected" {
 }
 
 expect instructions([0xff, 0xfe]) fails Rejection { problem: :not_utf8, .. }
+
+table Ending | text: Str {
+  unix       | "\n"
+  windows    | "\r\n"
+  old_mac    | "\r"
+}
+
+test "every line is found, however each of them ends" (lines: List<(Bool, Ending)>) {
+  var text = "", expected = List<Line>()
+  for index, (has_comment, ending) in lines {
+    text.add("step {index}{if has_comment { " # why" } else { "" }}{ending.text}")
+    expected.push(Line { number: index + 1, text: "step {index}" })
+  }
+
+  expected.push(Line { number: lines.size + 1, text: "end" })
+  expect instructions("{text}end") == expected
+}
