@@ -22,7 +22,7 @@
 - Every step takes at least one second, even a jump or `hold 0m`.
 - One wrong line rejects the whole file. So does being empty, over 10 MB, missing, unreadable, a symbolic link or anything else but a regular file.
 - A hold has to be whole seconds, and can't be written in a smaller unit.
-- Words may be in either case, `automatic` means `auto`, and a power may have two decimals and a `%`.
+- Lines may end in LF, CR LF or CR. Words may be in either case, `automatic` means `auto`, and a power may have two decimals and a `%`.
 - A save counts once no program has the file open for writing, and nothing is logged until then. If there are several in one tick, only the last is read. A file that's being saved again just as a tick reads it waits for the next tick.
 - A change that Linux doesn't report, as through a hard link or from another machine, counts as a save too. So does becoming readable or unreadable. If Linux won't say whether that file is open, it first has to be still for a second.
 - At the start, and if Linux drops file events, both files count as saved. After many thousands of other changes in the folder during a suspend, a save can be a tick late.

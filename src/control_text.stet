@@ -29,8 +29,9 @@ pub fn instructions(contents: [u8]) -> List<Line> {
   claim if succeeds { result.size > 0 }
 
   text = contents.utf8() else fail Rejection { problem: :not_utf8 }
+  with_line_feeds = text.trim_prefix(byte_order_mark).replace("\r\n", "\n").replace("\r", "\n")
   var lines = List<Line>()
-  for index, line in text.trim_prefix(byte_order_mark).lines() {
+  for index, line in with_line_feeds.lines() {
     instruction = line.cut('#').0.trim()
     if not instruction.is_empty() { lines.push(Line { number: index + 1, text: instruction }) }
   }
