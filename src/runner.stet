@@ -23,6 +23,11 @@ pub fn run(folder: Path, tuning: Tuning, speed: Speed, duration: Duration) {
     last ControlFolder.saves_until returned found and identical(found, saves)
   }
 
+  // No saves are passed over: each lot has had its tick before the next is looked for.
+  claim before ControlFolder.saves_until(_, _) {
+    run_tick.calls.size == ControlFolder.saves_until.calls.size
+  }
+
   var control = ControlFolder.watch(folder)
   var firing = Firing.new(tuning)
   journal.started(folder, tuning)
