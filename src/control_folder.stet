@@ -54,6 +54,13 @@ pub fn ControlFolder.saves_until(edit self, deadline: MonotonicTime) -> List<Sav
     ControlFolder.is_gone,
   ]
 
+  // A save's contents come from a read with no writer, and never from a look for changes.
+  claim if succeeds {
+    every save in result {
+      if save.contents is :read(bytes) { read_finished returned some(bytes) }
+    }
+  }
+
   // No file is large enough to use up the memory, or to hold up the ticks for long.
   claim before io.Folder.read(_, _, max_bytes) { max_bytes <= 10_000_000 }
 
