@@ -1,9 +1,12 @@
 # Notes
 
 ## Open questions
-- **Where does a firing go on from when its schedule is edited?** The spec only says that new values apply at the next tick. Starting over would cool a hot kiln because of a fixed comment, so the firing keeps its place. If a step that it has already finished was changed, it goes back to that step.
+- **Where does a firing go on from when its schedule is edited?** The spec only says that new values apply at the next tick. Starting over would cool a hot kiln because of a fixed comment, so the firing keeps its place. If a step that it has already finished was changed, it goes back to that step. That can surprise: lengthening the drying hold at 1000 °C holds the kiln at 1000 °C for that long, and then ramps it down to the next target. And a new schedule that begins like a finished one skips the shared steps, such as the drying. The alternatives are to ignore edits to finished steps, and to start over once a schedule has ended.
+- **Should a good save count if a typo is saved over it before the next tick?** Here only the last is read, so the value from before both stays in force. Keeping the good one would also apply the first lines of a schedule that's being added to line by line.
+- **Should the log say that a save is waiting?** While any program keeps the file open for writing, a save isn't applied and nothing is logged. The same goes for a file that's saved again every millisecond.
+- **Should a drop in the setpoint clear the integral term?** The spec freezes it while the power is off, so it stays at 96% as the example cools. A low target that follows can then be overshot.
 - **Does the schedule wait in manual mode?** Here it runs on, so that the two files are independent and a ramp can be followed by hand.
-- **What should happen to a file when Linux won't say whether it's open,** as for another user's or one on a network disk? Rule 6 can't be kept in full there. Refusing such files would break a shared classroom folder, so a save counts once anyone closes the file or renames it into place, and half of one can be applied.
+- **What should happen to a file when Linux won't say whether it's open,** as for another user's or one on a network disk? Rule 6 can't be kept in full there. Refusing such files would break a shared classroom folder, so a save counts once anyone closes the file or renames it into place, and half of one can be applied. And if `touch -cm` follows a save in the same tick, the file looks unfinished until it's saved again.
 
 ## Rules that must always hold
 1. The power is never below zero or above full.
@@ -25,7 +28,7 @@
 - Lines may end in LF, CR LF or CR. Words may be in either case, `automatic` means `auto`, and a power may have two decimals and a `%`.
 - A save counts once no program has the file open for writing, and nothing is logged until then. If there are several in one tick, only the last is read. A file that's being saved again just as a tick reads it waits for the next tick.
 - A change that Linux doesn't report, as through a hard link or from another machine, counts as a save too. So does becoming readable or unreadable. If Linux won't say whether that file is open, it first has to be still for a second.
-- At the start, and if Linux drops file events, both files count as saved. After many thousands of other changes in the folder during a suspend, a save can be a tick late.
+- At the start, and if Linux drops file events, both files count as saved. After many thousands of other changes in the folder during a suspend, a save can be a tick late, or be logged twice.
 - Ticks come at most about 1,000 times a second, whatever the speed. Time that's lost to that, or to a suspend, isn't made up.
 - `--duration` is rounded up to a whole tick, and ends the program with 0. A wrong option ends it with 2, and a control folder that's missing with 1. So does one that its path no longer leads to, as when it's removed, moved or swapped for another.
 - If the log can't be written, the program ends: with 141 for a closed pipe, and otherwise with 1.

@@ -40,7 +40,7 @@ Ctrl-C stops it. To see the whole of the example's bisque firing in a few second
 
 Temperatures are whole numbers from 0 to 1400, and rates from 1 to 9999. When you edit the schedule, the firing keeps its place and its setpoint. But if you change a step that's already done, it goes back to that step.
 
-A file that's still open for writing isn't applied until it's closed. Linux can only tell that of your own files on a local disk. With any other file, touching it or renaming it into place while it's half written applies that half.
+A file that's still open for writing isn't applied until it's closed. Linux can only tell that of your own files on a local disk. With any other file, touching it or renaming it into place while it's half written applies that half. So does a pause of a second in a save from another machine.
 
 ## What's proved
 
@@ -57,17 +57,19 @@ These hold for any gains, temperatures and files.
 **The schedule**
 
 - A ramp moves at exactly its rate, never passes its target, and ends when it gets there. A hold lasts exactly its time, and a jump takes one second, which is the least for any step. The schedule runs for the whole of each tick, in either mode.
-- An edit never moves the setpoint by itself. The firing keeps its place and the time that it has held, unless a step that's done was changed or deleted, and then it goes back to the first such step.
+- An edit never moves the setpoint by itself. The firing keeps its place, unless a step that's done was changed or deleted, and then it goes back to the first such step. If it keeps its place and that's still a hold, the time already held counts.
 
 **The files**
 
 - A file that doesn't parse is rejected and changes nothing. One that parses is accepted. Which texts parse, and what they mean, is only tested.
 - Each save that was found for a tick is applied or rejected, and handed to the log as such, before that tick's output is chosen. Finding the saves, and writing the log's lines, are only tested.
-- Linux is asked whether a file is open for writing before it's read and again afterward, and the read is dropped if either answer is yes. A save that begins and ends between the two questions is caught by its events, which is only tested.
+- Linux is asked whether a file is open for writing before it's read and again afterward, and only a read where neither answer was yes is applied. Catching a save that begins and ends between the two questions is only tested.
+- No read takes in more than 10 MB of a file.
 
 ## What's only tested
 
-- Noticing a file that's saved, moved, linked or removed in time for the next tick, and waiting for one that's half written. These are tested on a fake disk and with real files.
+- Noticing a file that's saved, moved, linked or removed in time for the next tick, and waiting for one that's half written. These are tested on a fake disk and with real files, but another user's files only on the fake disk, and a network disk not at all.
+- Stopping when the control folder is gone, or the log can't be written.
 - That the log shows each number which the controller worked out under the right name, and each rejection's line and reason.
 - The options, the signals, the pace of the ticks, and not catching up after a suspend. The pace is tested on a simulated clock.
 - That the default gains follow a bisque schedule to within 8 °C.
