@@ -115,3 +115,39 @@ fn expect_rules(last: Report, report: Report, max_step: pid.MaxStep) {
     expect report.integral == last.integral
   }
 }
+
+const bisque = """
+  ramp to 100 at 60/h
+  hold 1h
+  ramp to 600 at 100/h
+  ramp to 1060 at 150/h
+  hold 10m
+  jump to 20
+  """
+
+// Fires a schedule, and saves an edited one just after the tick at `time`.
+fn edited_at(time: Duration, steps: Str, edited: Str) -> Firing {
+  var firing = automatic(steps)
+  _ = firing.run_for(time)
+  firing.apply(:setpoint, edited)
+  firing
+}
+
+// The `steps` and `step` that the log gives for an applied schedule.
+fn Firing.place(self) -> (Int, Int?) { (@schedule.steps.size, @schedule.step_number()) }
+
+// Runs on, and returns the time of the first tick with no step.
+fn Firing.run_to_end(edit self) -> Duration {
+  while @schedule.step_number() is not none { _ = @tick() }
+  @elapsed
+}
+
+test "slowing the first ramp at 850 °C doesn't disturb the firing" {
+  var firing = edited_at(9h, bisque, bisque.replace("at 60/h", "at 50/h"))
+  expect firing.place() == (6, 4)
+
+  var unedited = automatic(bisque)
+  _ = unedited.run_for(9h)
+  expect firing.run_for(94m) == unedited.run_for(94m)
+  expect firing.run_to_end() == 10h + 34m + 10s
+}
