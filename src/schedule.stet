@@ -40,9 +40,11 @@ pub fn Schedule.setpoint(self) -> Temperature {
   Celsius.units(@level * 1000 / parts_per_degree)
 }
 
+fn Schedule.has_ended(self) -> Bool { @steps_done == @steps.size }
+
 // The number of the step that's under way, counting from 1, or none if they're all done.
 pub fn Schedule.step_number(self) -> Int? {
-  if @steps_done < @steps.size { @steps_done + 1 } else { none }
+  if @has_ended() { none } else { @steps_done + 1 }
 }
 
 // Swaps in an edited schedule. The firing keeps its place, unless a step that's already done has
@@ -65,6 +67,20 @@ pub fn Schedule.replace_steps(edit self, take steps: List<Step>) {
     @seconds_held == old @seconds_held
   } else {
     @seconds_held == 0
+  }
+
+  // Altering or deleting steps above the current move leaves the rest of a running firing as it
+  // was, unless that adds or removes a copy of the move.
+  claim every from in 0..(old @steps).size {
+    every to in 0..=min(from, @steps.size) {
+      if not (old self).has_ended()
+          and (old self).is_current_move(from)
+          and @steps[to..] == (old @steps)[from..]
+          and copies(@steps[..to], (old @steps)[from])
+            == copies((old @steps)[..from], (old @steps)[from]) {
+        @has_same_future(old self)
+      }
+    }
   }
 
   // Saving the same schedule again changes nothing.
@@ -125,6 +141,36 @@ pub fn Schedule.advance_one_second(edit self) {
 
   @seconds_held = if step is :hold(_) and not is_done { @seconds_held + 1 } else { 0 }
   if is_done { @steps_done += 1 }
+}
+
+// A move is a ramp or a jump. The current one is under way, or else is the last that was finished.
+spec fn Schedule.is_current_move(self, at: Int) -> Bool {
+  at <= @steps_done
+    and @steps.get(at) is some(:ramp(_, _) | :jump(_))
+    and every later in at + 1..=@steps_done { @steps.get(later) is none | some(:hold(_)) }
+}
+
+spec fn copies(steps: [Step], step: Step) -> Int { steps.count(other => other == step) }
+
+// Whether two schedules are at the same setpoint, with the same left to do.
+spec fn Schedule.has_same_future(self, other: Schedule) -> Bool {
+  @level == other.level
+    and @seconds_held == other.seconds_held
+    and @steps[@steps_done..] == other.steps[other.steps_done..]
+}
+
+// Schedules with the same future give the same setpoint a second later, and so at every second.
+pub fn futures_stay_the_same(take one: Schedule, take other: Schedule) -> ProofOnly<Bool> {
+  claim result
+
+  spec were_same = one.has_same_future(other)
+  one.advance_one_second()
+  other.advance_one_second()
+  proof_only(
+    if were_same {
+      one.has_same_future(other) and one.setpoint() == other.setpoint()
+    }
+  )
 }
 
 spec fn is_between(level: Int, one_end: Int, other_end: Int) -> Bool {
