@@ -1,7 +1,6 @@
 # Notes
 
 ## Open questions
-- **Where does a firing go on from when its schedule is edited?** The spec only says that new values apply at the next tick. Starting over would cool a hot kiln because of a fixed comment, so the firing keeps its place. If a step that it has already finished was changed, it goes back to that step. That can surprise: lengthening the drying hold at 1000 °C holds the kiln at 1000 °C for that long, and then ramps it down to the next target. And a new schedule that begins like a finished one skips the shared steps, such as the drying. The alternatives are to ignore edits to finished steps, and to start over once a schedule has ended.
 - **Should a good save count if a typo is saved over it before the next tick?** Here only the last is read, so the value from before both stays in force. Keeping the good one would also apply the first lines of a schedule that's being added to line by line.
 - **Should the log say that a save is waiting?** While any program keeps the file open for writing, a save isn't applied and nothing is logged. The same goes for a file that's saved again every millisecond.
 - **Should a drop in the setpoint clear the integral term?** The spec freezes it while the power is off, so it stays at 96% as the example cools. A low target that follows can then be overshot.
@@ -15,6 +14,8 @@
 4. When I switch from manual to automatic, the first automatic output equals the last manual one.
 5. A rejected file never changes the setpoint or the mode, and the log says why it was rejected.
 6. A file that I save is applied at the next tick, and is logged before the output that it causes. A file that I'm still writing isn't applied.
+7. While a schedule runs, altering or deleting steps above its current move changes no later setpoint or output, unless that adds or removes a copy of that move.
+8. No edit moves the setpoint by itself, and saving the same steps again changes nothing.
 
 ## Other rules
 - The kiln starts at 20 °C, in manual mode with the power off. It stays off until it has a valid mode file, and a first mode of `auto` counts as a switch from manual, so its first output is 0.

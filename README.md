@@ -38,9 +38,19 @@ Ctrl-C stops it. To see the whole of the example's bisque firing in a few second
 | `hold 1h30m` | Stays where it is for that long |
 | `jump to 500` | Goes to 500 °C at once |
 
-Temperatures are whole numbers from 0 to 1400, and rates from 1 to 9999. When you edit the schedule, the firing keeps its place and its setpoint. But if you change a step that's already done, it goes back to that step.
+Temperatures are whole numbers from 0 to 1400, and rates from 1 to 9999.
 
 A file that's still open for writing isn't applied until it's closed. Linux can only tell that of your own files on a local disk. With any other file, touching it or renaming it into place while it's half written applies that half. So does a pause of a second in a save from another machine.
+
+## Editing a schedule
+
+No edit moves the setpoint by itself. Call a ramp or a jump a *move*. The current move is the one under way, or else the last one finished. The first of these rules that fits decides where the firing goes on from:
+
+1. If no finished step has changed, the firing keeps its place.
+2. If the schedule is running and its current move is still in the file, unchanged, the firing stays with that move, whatever its number is now. Nothing that was changed, added or removed above it is run. Below it, the firing keeps its place and the time already held, or goes back to the first finished hold that changed. A move is still in the file if it occurs as many times as before, and the second of three stays the second.
+3. Otherwise the firing goes back to the first changed step. That's how you raise a hold's temperature, or replace everything with `jump to 20`.
+
+So changing both an early step and the current move in one save still goes back to the early step. To avoid that, save one change, wait for its `applied` line, and then save the other. That line gives the step's number in the new file.
 
 ## What's proved
 
@@ -57,7 +67,9 @@ These hold for any gains, temperatures and files.
 **The schedule**
 
 - A ramp moves at exactly its rate, never passes its target, and ends when it gets there. A hold lasts exactly its time, and a jump takes one second, which is the least for any step. The schedule runs for the whole of each tick, in either mode.
-- An edit never moves the setpoint by itself. The firing keeps its place, unless a step that's done was changed or deleted, and then it goes back to the first such step. If it keeps its place and that's still a hold, the time already held counts.
+- An edit never moves the setpoint by itself, and saving the same steps again changes nothing.
+- An edited schedule goes on from the step that the rules above give. If the firing keeps its place and that's still a hold, the time already held counts.
+- While a schedule runs, altering or deleting steps above its current move changes no later setpoint, unless that adds or removes a copy of that move. That it changes no later output is only tested.
 
 **The files**
 

@@ -151,3 +151,44 @@ test "slowing the first ramp at 850 °C doesn't disturb the firing" {
   expect firing.run_for(94m) == unedited.run_for(94m)
   expect firing.run_to_end() == 10h + 34m + 10s
 }
+
+test "of two holds that are lengthened in one save, only the one that's to come counts" {
+  edited = bisque.replace("hold 1h", "hold 2h").replace("hold 10m", "hold 20m")
+  var firing = edited_at(9h, bisque, edited)
+  expect firing.place() == (6, 4) and firing.run_to_end() == 10h + 44m + 10s
+}
+
+test "the time held counts when a step above the last move is deleted or added" {
+  (edited, place): (Text, (Int, Int?)) = each(
+    (bisque.replace("hold 1h\n", ""), (5, 4)),
+    (bisque.replace("ramp to 1060", "hold 30m\nramp to 1060"), (7, 6)),
+  )
+
+  var firing = edited_at(10h + 30m, bisque, edited)
+  expect firing.place() == place and firing.run_to_end() == 10h + 34m + 10s
+}
+
+test "raising the temperature of a hold goes back to its ramp" {
+  var firing = edited_at(3h, "ramp to 500 at 240/h\nhold 2h", "ramp to 520 at 240/h\nhold 2h")
+  expect firing.place() == (2, 1) and firing.run_to_end() == 5h + 5m
+}
+
+test "replacing everything with one jump ends the firing" {
+  var firing = edited_at(9h, bisque, "jump to 20")
+  expect firing.place() == (1, 1) and firing.tick().setpoint == 20
+}
+
+test "the second copy of a move stays the second, unless the number of copies changes" {
+  start = "jump to 100\nhold 10m\njump to 200\nhold 10m\n"
+  steps = "{start}jump to 100\nhold 10m"
+  var firing = edited_at(25m, steps, "hold 5m\n{steps}")
+  expect firing.place() == (7, 7) and firing.run_to_end() == 30m + 10s
+
+  firing = edited_at(25m, steps, "{start}jump to 110\nhold 10m")
+  expect firing.place() == (6, 5) and firing.run_to_end() == 35m + 10s
+}
+
+test "changing both an early step and the current move goes back to the early one" {
+  edited = bisque.replace("hold 1h", "hold 2h").replace("to 1060", "to 1040")
+  expect edited_at(9h, bisque, edited).place() == (6, 2)
+}

@@ -47,37 +47,29 @@ pub fn Schedule.step_number(self) -> Int? {
   if @has_ended() { none } else { @steps_done + 1 }
 }
 
-// Swaps in an edited schedule. The firing keeps its place, unless a step that's already done has
-// changed, and then it goes back to the first such step.
+// Swaps in an edited schedule. README.md gives the rules for where the firing goes on from.
 pub fn Schedule.replace_steps(edit self, take steps: List<Step>) {
   claim @steps == old steps
   claim @level == old @level and @setpoint() == (old self).setpoint()
 
-  // No step counts as done unless it really was.
-  claim @steps_done <= old @steps_done
-  claim every i in 0..@steps_done { @steps[i] == (old @steps)[i] }
-
-  // The firing only goes back to a step that was changed or deleted.
-  claim if @steps_done < old @steps_done {
-    @steps.get(@steps_done) != (old @steps).get(@steps_done)
-  }
-
-  // The time held counts if the firing keeps its place at a hold, and otherwise it's forgotten.
-  claim if @steps_done == old @steps_done and @steps.get(@steps_done) is some(:hold(_)) {
-    @seconds_held == old @seconds_held
+  // A running firing whose finished steps have changed stays with its current move, if that's still
+  // there. Any other edit is followed from the top.
+  claim if not (old self).has_ended()
+      and not (old self).keeps_finished_steps(@steps)
+      and (old self).current_move() is some(move)
+      and copies(@steps, (old @steps)[move]) == copies(old @steps, (old @steps)[move]) {
+    any to in 0..@steps.size {
+      is_same_copy(old @steps, move, @steps, to) and @goes_on_from(old self, move, to)
+    }
   } else {
-    @seconds_held == 0
+    @goes_on_from(old self, 0, 0)
   }
 
   // Altering or deleting steps above the current move leaves the rest of a running firing as it
   // was, unless that adds or removes a copy of the move.
-  claim every from in 0..(old @steps).size {
-    every to in 0..=min(from, @steps.size) {
-      if not (old self).has_ended()
-          and (old self).is_current_move(from)
-          and @steps[to..] == (old @steps)[from..]
-          and copies(@steps[..to], (old @steps)[from])
-            == copies((old @steps)[..from], (old @steps)[from]) {
+  claim if not (old self).has_ended() and (old self).current_move() is some(move) {
+    every to in 0..=move {
+      if is_same_copy(old @steps, move, @steps, to) and @steps[to..] == (old @steps)[move..] {
         @has_same_future(old self)
       }
     }
@@ -86,11 +78,76 @@ pub fn Schedule.replace_steps(edit self, take steps: List<Step>) {
   // Saving the same schedule again changes nothing.
   claim if old steps == old @steps { self == old self }
 
-  var kept = 0
-  while kept < @steps_done and kept < steps.size and steps[kept] == @steps[kept] { kept += 1 }
-  if kept < @steps_done or steps.get(kept) is not some(:hold(_)) { @seconds_held = 0 }
-  @steps_done = kept
+  // A move can only be at one place in the new steps. If nothing above it changed, that's its own.
+  if @current_move() is some(move) {
+    proof copies_are_in_order(steps, @steps[move])
+    prove if @keeps_finished_steps(steps) { steps[..move] == @steps[..move] }
+  }
+
+  if not @has_ended()
+      and shared_start(@steps, steps) < @steps_done
+      and @current_move() is some(move)
+      and find_again(@steps, move, steps) is some(moved) {
+    @go_on_from(move, steps, moved)
+  } else {
+    @go_on_from(0, steps, 0)
+  }
+}
+
+// Swaps in steps where step `from` is now step `to`. The firing keeps its place, unless a step
+// that's done has changed from there on, and then it goes back to the first such step.
+fn Schedule.go_on_from(edit self, from: Size, take steps: List<Step>, to: Size) {
+  require from <= @steps_done and to <= steps.size
+  claim @steps == old steps and @level == old @level and @goes_on_from(old self, from, to)
+
+  kept = shared_start(@steps[from..@steps_done], steps[to..])
+  if from + kept < @steps_done or steps.get(to + kept) is not some(:hold(_)) { @seconds_held = 0 }
+  @steps_done = to + kept
   @steps = steps
+}
+
+// A move is a ramp or a jump. The current one is under way, or else is the last that was finished.
+fn Schedule.current_move(self) -> Size? {
+  claim if result is some(move) {
+    move <= @steps_done and @steps.get(move) is some(:ramp(_, _) | :jump(_))
+  }
+
+  claim every at, step in @steps {
+    if at <= @steps_done and step is :ramp(_, _) | :jump(_) { result is some(move) and move >= at }
+  }
+
+  @steps.first_items(@steps_done + 1).find_last_where(step => step is not :hold(_))
+}
+
+// Where a step is in the edited schedule, if that has as many copies of it. The second of three
+// stays the second.
+fn find_again(steps: [Step], at: Size, edited: [Step]) -> Size? {
+  require at < steps.size
+  claim (result is none) == (copies(edited, steps[at]) != copies(steps, steps[at]))
+  claim if result is some(found) { is_same_copy(steps, at, edited, found) }
+
+  step = steps[at]
+  if edited.count(other => other == step) != steps.count(other => other == step) { return none }
+  var to_skip = steps[..at].count(other => other == step)
+  for index, other in edited {
+    invariant 0 <= to_skip == copies(steps[..at], step) - copies(edited[..index], step)
+
+    if other != step { continue }
+    if to_skip == 0 { return index }
+    to_skip -= 1
+  }
+
+  none
+}
+
+// How many steps at the start of two lists are the same.
+fn shared_start(one: [Step], other: [Step]) -> Size {
+  claim result <= min(one.size, other.size) and every at in 0..result { one[at] == other[at] }
+  claim result == min(one.size, other.size) or one[result] != other[result]
+
+  var count = 0
+  while count < one.size and count < other.size and one[count] == other[count] { count += 1 }
+  count
 }
 
 pub fn Schedule.advance_one_second(edit self) {
@@ -143,14 +200,44 @@ pub fn Schedule.advance_one_second(edit self) {
   if is_done { @steps_done += 1 }
 }
 
-// A move is a ramp or a jump. The current one is under way, or else is the last that was finished.
-spec fn Schedule.is_current_move(self, at: Int) -> Bool {
-  at <= @steps_done
-    and @steps.get(at) is some(:ramp(_, _) | :jump(_))
-    and every later in at + 1..=@steps_done { @steps.get(later) is none | some(:hold(_)) }
+spec fn copies(steps: [Step], step: Step) -> Int { steps.count(other => other == step) }
+
+proof fn copies_are_in_order(steps: [Step], step: Step) {
+  claim every later in 0..=steps.size {
+    every at in 0..later {
+      if steps[at] == step { copies(steps[..at], step) < copies(steps[..later], step) }
+    }
+  }
 }
 
-spec fn copies(steps: [Step], step: Step) -> Int { steps.count(other => other == step) }
+// Whether `before[from]` and `after[to]` are the same step, with as many copies of it above each.
+spec fn is_same_copy(before: [Step], from: Int, after: [Step], to: Int) -> Bool {
+  before.get(from) is some(step)
+    and after.get(to) == step
+    and copies(after[..to], step) == copies(before[..from], step)
+}
+
+spec fn Schedule.keeps_finished_steps(self, edited: [Step]) -> Bool {
+  every at in 0..@steps_done { edited.get(at) == @steps[at] }
+}
+
+// Whether an edit was followed from step `from` of the schedule before it, which is now step `to`.
+spec fn Schedule.goes_on_from(self, before: Schedule, from: Int, to: Int) -> Bool {
+  reached = @steps_done - to + from
+
+  // From there on, no step counts as done unless it really was.
+  from <= reached <= before.steps_done
+    and (every at in from..reached { @steps.get(at - from + to) == before.steps.get(at) })
+    // The firing only goes back to a step that was changed or deleted.
+    and (reached == before.steps_done or @steps.get(@steps_done) != before.steps.get(reached))
+    // The time held counts if the firing keeps its place at a hold, and otherwise it's forgotten.
+    and @seconds_held
+      == if reached == before.steps_done and @steps.get(@steps_done) is some(:hold(_)) {
+        before.seconds_held
+      } else {
+        0
+      }
+}
 
 // Whether two schedules are at the same setpoint, with the same left to do.
 spec fn Schedule.has_same_future(self, other: Schedule) -> Bool {
