@@ -192,3 +192,10 @@ test "changing both an early step and the current move goes back to the early on
   edited = bisque.replace("hold 1h", "hold 2h").replace("to 1060", "to 1040")
   expect edited_at(9h, bisque, edited).place() == (6, 2)
 }
+
+test "a glaze schedule that's saved after a bisque firing dries its ware too" {
+  glaze = "ramp to 100 at 60/h\nhold 1h\nramp to 1222 at 150/h\njump to 20"
+  var firing = edited_at(12h, bisque, glaze)
+  expect firing.place() == (4, 1)
+  expect firing.run_for(140m).all(report => report.setpoint <= 100)
+}
