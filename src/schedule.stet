@@ -75,6 +75,12 @@ pub fn Schedule.replace_steps(edit self, take steps: List<Step>) {
     }
   }
 
+  // After a schedule has ended, a new one only skips steps if it has all of those that led up to
+  // the last move.
+  claim if (old self).has_ended() and @steps_done > 0 and (old self).current_move() is some(move) {
+    every at in 0..move { @steps.get(at) == (old @steps)[at] }
+  }
+
   // Saving the same schedule again changes nothing.
   claim if old steps == old @steps { self == old self }
 
