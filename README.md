@@ -47,8 +47,9 @@ A file that's still open for writing isn't applied until it's closed. Linux can 
 No edit moves the setpoint by itself. Call a ramp or a jump a *move*. The current move is the one under way, or else the last one finished. The first of these rules that fits decides where the firing goes on from:
 
 1. If no finished step has changed, the firing keeps its place.
-2. If the schedule is running and its current move is still in the file, unchanged, the firing stays with that move, whatever its number is now. Nothing that was changed, added or removed above it is run. Below it, the firing keeps its place and the time already held, or goes back to the first finished hold that changed. A move is still in the file if it occurs as many times as before, and the second of three stays the second.
-3. Otherwise the firing goes back to the first changed step. That's how you raise a hold's temperature, or replace everything with `jump to 20`.
+2. If the schedule has ended, and any step numbered before the current move differs, it starts again at step 1. Any other edit to an ended schedule goes by rule 4.
+3. If the current move is still in the file, unchanged, the firing stays with that move, whatever its number is now. Nothing that was changed, added or removed above it is run. Below it, the firing keeps its place and the time already held, or goes back to the first finished hold that changed. A move is still in the file if it occurs as many times as before, and the second of three stays the second.
+4. Otherwise the firing goes back to the first changed step. That's how you raise a hold's temperature, or replace everything with `jump to 20`.
 
 So changing both an early step and the current move in one save still goes back to the early step. To avoid that, save one change, wait for its `applied` line, and then save the other. That line gives the step's number in the new file.
 

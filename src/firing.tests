@@ -199,3 +199,14 @@ test "a glaze schedule that's saved after a bisque firing dries its ware too" {
   expect firing.place() == (4, 1)
   expect firing.run_for(140m).all(report => report.setpoint <= 100)
 }
+
+test "an ended schedule isn't fired again for a new last step or a comment" {
+  expect edited_at(12h, bisque, "{bisque}\nramp to 90 at 60/h").place() == (7, 7)
+  expect edited_at(12h, bisque, "{bisque}\n# It went well.").place() == (6, none)
+}
+
+test "raising the last ramp of an ended schedule goes on from that ramp" {
+  steps = "ramp to 100 at 60/h\nhold 1h\nramp to 600 at 100/h"
+  var firing = edited_at(8h, steps, steps.replace("600", "650"))
+  expect firing.place() == (3, 3) and firing.run_to_end() == 8h + 30m
+}

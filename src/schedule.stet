@@ -52,10 +52,14 @@ pub fn Schedule.replace_steps(edit self, take steps: List<Step>) {
   claim @steps == old steps
   claim @level == old @level and @setpoint() == (old self).setpoint()
 
-  // A running firing whose finished steps have changed stays with its current move, if that's still
-  // there. Any other edit is followed from the top.
-  claim if not (old self).has_ended()
-      and not (old self).keeps_finished_steps(@steps)
+  // The first of those rules that fits decides.
+  claim if (old self).keeps_steps_before(old @steps_done, @steps) {
+    @goes_on_from(old self, 0, 0)
+  } else if (old self).has_ended()
+      and (old self).current_move() is some(move)
+      and not (old self).keeps_steps_before(move, @steps) {
+    @steps_done == 0 and @seconds_held == 0
+  } else if not (old self).has_ended()
       and (old self).current_move() is some(move)
       and copies(@steps, (old @steps)[move]) == copies(old @steps, (old @steps)[move]) {
     any to in 0..@steps.size {
@@ -84,20 +88,20 @@ pub fn Schedule.replace_steps(edit self, take steps: List<Step>) {
   // Saving the same schedule again changes nothing.
   claim if old steps == old @steps { self == old self }
 
-  // A move can only be at one place in the new steps. If nothing above it changed, that's its own.
-  if @current_move() is some(move) {
-    proof copies_are_in_order(steps, @steps[move])
-    prove if @keeps_finished_steps(steps) { steps[..move] == @steps[..move] }
+  unchanged = shared_start(@steps, steps)
+  move = @current_move() else return @go_on_from(0, steps, 0)
+
+  // The move has only one place in the new steps, which is its old one if nothing above it changed.
+  proof copies_are_in_order(steps, @steps[move])
+  prove if unchanged >= move { steps[..move] == @steps[..move] }
+
+  if @has_ended() {
+    if unchanged < move { @steps_done = 0 }  // It's a new firing.
+  } else if unchanged < @steps_done and find_again(@steps, move, steps) is some(moved) {
+    return @go_on_from(move, steps, moved)
   }
 
-  if not @has_ended()
-      and shared_start(@steps, steps) < @steps_done
-      and @current_move() is some(move)
-      and find_again(@steps, move, steps) is some(moved) {
-    @go_on_from(move, steps, moved)
-  } else {
-    @go_on_from(0, steps, 0)
-  }
+  @go_on_from(0, steps, 0)
 }
 
 // Swaps in steps where step `from` is now step `to`. The firing keeps its place, unless a step
@@ -223,8 +227,8 @@ spec fn is_same_copy(before: [Step], from: Int, after: [Step], to: Int) -> Bool 
     and copies(after[..to], step) == copies(before[..from], step)
 }
 
-spec fn Schedule.keeps_finished_steps(self, edited: [Step]) -> Bool {
-  every at in 0..@steps_done { edited.get(at) == @steps[at] }
+spec fn Schedule.keeps_steps_before(self, end: Int, edited: [Step]) -> Bool {
+  every at in 0..end { edited.get(at) == @steps.get(at) }
 }
 
 // Whether an edit was followed from step `from` of the schedule before it, which is now step `to`.
