@@ -210,3 +210,30 @@ test "raising the last ramp of an ended schedule goes on from that ramp" {
   var firing = edited_at(8h, steps, steps.replace("600", "650"))
   expect firing.place() == (3, 3) and firing.run_to_end() == 8h + 30m
 }
+
+table Early | text: Str {
+  ramp      | "ramp to 40 at 1200/h"
+  jump      | "jump to 60"
+  hold      | "hold 45s"
+  deleted   | ""
+}
+
+type EarlySteps = List<(Early, Early)> where it.size <= 4
+
+test "altering or deleting steps above the current move changes no later setpoint or output" (
+  early: EarlySteps,
+  ticks: Ticks,
+) {
+  // The edit comes in the second copy of this move, or in one of the holds after it.
+  (move, rest) = ("ramp to 90 at 1800/h", "hold 3m\nhold 320s\njump to 20")
+  before = early.map(((step, _)) => step.text).join("\n")
+  after = early.map(((step, edited)) => if step is :deleted { "" } else { edited.text }).join("\n")
+
+  var unedited = automatic("{move}\n{before}\njump to 30\n{move}\n{rest}")
+  while unedited.schedule.steps_done < unedited.schedule.steps.size - 4 { _ = unedited.tick() }
+  for _ in 1..ticks { _ = unedited.tick() }
+
+  var firing = copy unedited
+  firing.apply(:setpoint, "{move}\n{after}\n{move}\n{rest}")
+  expect firing.run_for(15m) == unedited.run_for(15m)
+}
