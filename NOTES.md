@@ -1,11 +1,7 @@
 # Notes
 
 ## Open questions
-- **Should a good save count if a typo is saved over it before the next tick?** Here only the last is read, so the value from before both stays in force. Keeping the good one would also apply the first lines of a schedule that's being added to line by line.
-- **Should the log say that a save is waiting?** While any program keeps the file open for writing, a save isn't applied and nothing is logged. The same goes for a file that's saved again every millisecond.
-- **Should a drop in the setpoint clear the integral term?** The spec freezes it while the power is off, so it stays at 96% as the example cools. A low target that follows can then be overshot.
-- **Does the schedule wait in manual mode?** Here it runs on, so that the two files are independent and a ramp can be followed by hand.
-- **What should happen to a file when Linux won't say whether it's open,** as for another user's or one on a network disk? Rule 6 can't be kept in full there. Refusing such files would break a shared classroom folder, so a save counts once anyone closes the file or renames it into place, and half of one can be applied. And if `touch -cm` follows a save in the same tick, the file looks unfinished until it's saved again.
+- **When does a save's wait begin?** The ticket says "held up for one real second". Here that counts from the save, and not from the first tick that passes it over, so that slow ticks don't put off the warning. Linux is only asked about writers at a tick. So with ticks more than a second apart, a finished save that another program opens just before the tick is logged as waiting too.
 
 ## Rules that must always hold
 1. The power is never below zero or above full.
@@ -22,12 +18,19 @@
 - The controller follows the load's temperature. The derivative term acts on that temperature, and not on the error.
 - The integral term stays from 0 to 100%, and is also frozen while the step holds the output back. There's none in manual mode.
 - At the switch to automatic, the integral term starts at the least that keeps the output level. If nothing in its range does, it starts at 0 for a load that's too cold, and at the manual power for one that's too hot. So far from the setpoint, the output moves on by a step a tick from the second tick.
+- A drop in the setpoint doesn't clear the integral term, so a low target after a cooling can be overshot.
+- The schedule runs on in manual mode.
+- A step is under way from when the one before it ends. So a step that's added directly above a move under way is run, since no finished step has changed.
+- A schedule with no move yet, only holds, goes back to the first changed step that's finished.
 - A hold is timed by the schedule, and doesn't wait for the load to catch up. If it's edited while it's under way, the time already held counts. If it's deleted, that time is forgotten, unless another hold takes its place in the same save.
 - Every step takes at least one second, even a jump or `hold 0m`.
 - One wrong line rejects the whole file. So does being empty, over 10 MB, missing, unreadable, a symbolic link or anything else but a regular file.
 - A hold has to be whole seconds, and can't be written in a smaller unit.
 - Lines may end in LF, CR LF or CR. Words may be in either case, `automatic` means `auto`, and a power may have two decimals and a `%`.
-- A save counts once no program has the file open for writing, and nothing is logged until then. If there are several in one tick, only the last is read. A file that's being saved again just as a tick reads it waits for the next tick.
+- A save counts once no program has the file open for writing. A file that's being saved again just as a tick reads it waits for the next tick.
+- Of several saves in one tick, only the last counts, even if it's a typo.
+- When a changed file has been held up for one real second, the next tick logs `warn: waiting`, unless it can apply or reject the file. That's logged once, until the file is next applied or rejected. A file is changed if its bytes aren't those that were last read, so touching an open file, or saving the same text to it, logs nothing.
+- Where Linux won't say whether a file is open, a save counts once anyone closes the file or renames it into place. Rule 6 can't be kept in full there, and README.md gives the limits.
 - A change that Linux doesn't report, as through a hard link or from another machine, counts as a save too. So does becoming readable or unreadable. If Linux won't say whether that file is open, it first has to be still for a second.
 - At the start, and if Linux drops file events, both files count as saved. After many thousands of other changes in the folder during a suspend, a save can be a tick late, or be logged twice.
 - Ticks come at most about 1,000 times a second, whatever the speed. Time that's lost to that, or to a suspend, isn't made up.

@@ -40,7 +40,7 @@ Ctrl-C stops it. To see the whole of the example's bisque firing in a few second
 
 Temperatures are whole numbers from 0 to 1400, and rates from 1 to 9999.
 
-A file that's still open for writing isn't applied until it's closed. Linux can only tell that of your own files on a local disk. With any other file, touching it or renaming it into place while it's half written applies that half. So does a pause of a second in a save from another machine.
+A file that's still open for writing isn't applied until it's closed. Linux can only tell that of your own files on a local disk. With any other file, touching it or renaming it into place while it's half written applies that half. So does a pause of a second in a save from another machine. And if `touch -cm` follows a save in the same tick, the file looks unfinished until it's saved again.
 
 ## Editing a schedule
 
