@@ -40,7 +40,11 @@ Ctrl-C stops it. To see the whole of the example's bisque firing in a few second
 
 Temperatures are whole numbers from 0 to 1400, and rates from 1 to 9999.
 
-A file that's still open for writing isn't applied until it's closed. Linux can only tell that of your own files on a local disk. With any other file, touching it or renaming it into place while it's half written applies that half. So does a pause of a second in a save from another machine. And if `touch -cm` follows a save in the same tick, the file looks unfinished until it's saved again.
+A file that's still open for writing isn't applied until it's closed. If that, or being saved again and again, holds up a change for one real second, the next tick says so, once:
+
+    warn: waiting file=mode reason="it's open for writing, or keeps being saved"
+
+Linux can only tell whether a file is open if it's your own, on a local disk. With any other file, touching it or renaming it into place while it's half written applies that half. So does a pause of a second in a save from another machine. And if `touch -cm` follows a save in the same tick, the file looks unfinished until it's saved again.
 
 ## Editing a schedule
 
@@ -75,13 +79,14 @@ These hold for any gains, temperatures and files.
 **The files**
 
 - A file that doesn't parse is rejected and changes nothing. One that parses is accepted. Which texts parse, and what they mean, is only tested.
-- Each save that was found for a tick is applied or rejected, and handed to the log as such, before that tick's output is chosen. Finding the saves, and writing the log's lines, are only tested.
+- Each save that was found for a tick is applied, rejected or reported as waiting, and handed to the log as such, before that tick's output is chosen. Finding the saves, and writing the log's lines, are only tested.
 - Linux is asked whether a file is open for writing before it's read and again afterward, and only a read where neither answer was yes is applied. Catching a save that begins and ends between the two questions is only tested.
 - No read takes in more than 10 MB of a file.
 
 ## What's only tested
 
 - Noticing a file that's saved, moved, linked or removed in time for the next tick, and waiting for one that's half written. These are tested on a fake disk and with real files, but another user's files only on the fake disk, and a network disk not at all.
+- Logging `waiting` after a second, once, and only for a file that has changed.
 - Stopping when the control folder is gone, or the log can't be written.
 - That the log shows each number which the controller worked out under the right name, and each rejection's line and reason.
 - The options, the signals, the pace of the ticks, and not catching up after a suspend. The pace is tested on a simulated clock.

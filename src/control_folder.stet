@@ -5,8 +5,10 @@ import file_watch { TreeWatch }
 import io
 import tasks
 import ./firing { ControlFile }
+import ./waiting { Wait }
 
-pub type Contents = read(List<u8>) | unreadable(io.Error)
+// A save that's `held_up` can't be read yet, and has waited for long enough to say so.
+pub type Contents = read(List<u8>) | unreadable(io.Error) | held_up
 pub data Save { file: ControlFile, contents: Contents }
 
 pub type ControlFolder {
@@ -18,6 +20,9 @@ pub type ControlFolder {
   unread: Map<ControlFile, Progress>,
   // What each file held at the last look, which may have been half of a save.
   seen: Map<ControlFile, Contents>,
+  // What each file held when it was last applied or rejected.
+  last_used: Map<ControlFile, Contents>,
+  waits: Map<ControlFile, Wait>,
 }
 
 // How far a save seems to have got, going by the file's last event, or by when it last changed if
@@ -37,11 +42,18 @@ const glance = 1ms
 pub fn ControlFolder.watch(path: Path) -> ControlFolder {
   watch = file_watch.watch_tree_filtered(path, [], (name, _) => file_named(name) is none)
   watched = io.stat(path) else fail io.error(path, :missing)
-  ControlFolder { path, watch, watched, unread: all_finished(), seen: Map() }
-}
+  var folder = ControlFolder {
+    path,
+    watch,
+    watched,
+    unread: Map(),
+    seen: Map(),
+    last_used: Map(),
+    waits: Map(),
+  }
 
-fn all_finished() -> Map<ControlFile, Progress> {
-  Map.of(ControlFile.all, file => (file, Progress.finished))
+  for file in ControlFile.all { folder.note_progress(file, :finished) }
+  folder
 }
 
 // Waits until the deadline, and returns the files that were saved since the last call. Fails if the
@@ -72,6 +84,31 @@ pub fn ControlFolder.saves_until(edit self, deadline: MonotonicTime) -> List<Sav
 
   // This finds the saves that were made while the program was suspended or running late.
   _ = @catch_up()
+
+  // Waits are timed to before the reading, so a file that has just settled isn't called held up.
+  now = Clock.monotonic()
+  var saves = @read_saves()
+  for save in saves {
+    @last_used[save.file] = save.contents
+    @waits.swap_remove(save.file)
+  }
+
+  for file in ControlFile.all {
+    if @pass_over(file, now) { saves.push(Save { file, contents: :held_up }) }
+  }
+
+  saves
+}
+
+// Returns whether to log that the file is waiting. An event alone, as from touch, is no change.
+fn ControlFolder.pass_over(edit self, file: ControlFile, now: MonotonicTime) -> Bool {
+  if not @unread.has(file) { return false }
+  has_changed = @seen.get(file) != @last_used.get(file)
+  @waits.get_or_insert(file, :idle).pass_over(has_changed, now)
+}
+
+// Reads the files whose saves have finished.
+fn ControlFolder.read_saves(edit self) -> List<Save> {
   var saves = ControlFile.all.filter_map(file => @read(file))
   if saves.is_empty() { return [] }
   for save in saves {
@@ -165,7 +202,7 @@ fn ControlFolder.look_for_change(edit self, file: ControlFile) -> Bool {
   if @seen.get(file) == contents { return false }
   @seen[file] = contents
   if @unread.get(file) is none | some(:unreported(_)) {
-    @unread[file] = :unreported(Clock.monotonic())
+    @note_progress(file, :unreported(Clock.monotonic()))
   }
 
   true
@@ -181,16 +218,16 @@ fn ControlFolder.note_changes(edit self, limit: Duration) -> Set<ControlFile> {
     match change.kind {
       :closed_after_write | :moved_here | :created | :moved_away | :removed => {
         file = file_named(change.name) else continue
-        @unread[file] = :finished
+        @note_progress(file, :finished)
         changed.add(file)
       }
       :written => {
         file = file_named(change.name) else continue
-        @unread[file] = :writing
+        @note_progress(file, :writing)
         changed.add(file)
       }
       :events_lost => {
-        @unread = all_finished()
+        for file in ControlFile.all { @note_progress(file, :finished) }
         changed.extend(ControlFile.all)
       }
       :watch_ended => fail io.error(@path, :missing)
@@ -199,6 +236,11 @@ fn ControlFolder.note_changes(edit self, limit: Duration) -> Set<ControlFile> {
   }
 
   changed
+}
+
+fn ControlFolder.note_progress(edit self, file: ControlFile, progress: Progress) {
+  @unread[file] = progress
+  @waits.get_or_insert(file, :idle).note_save(progress is :finished, Clock.monotonic())
 }
 
 fn file_named(name: [u8]) -> ControlFile? { ControlFile.from_name(try name.utf8()) }

@@ -71,6 +71,11 @@ pub fn unreadable(file: ControlFile, error: io.Error) {
   logging.warn("rejected", [("file", file_name(file)), ("reason", "{reason}")])
 }
 
+pub fn waiting(file: ControlFile) {
+  reason: Text = "it's open for writing, or keeps being saved"
+  logging.warn("waiting", [("file", file_name(file)), ("reason", "{reason}")])
+}
+
 pub fn ticked(firing: Firing, report: Report) {
   var fields: List<(LogLine, LogLine)> = [
     ("time", clock_time(firing.elapsed)),

@@ -51,7 +51,7 @@ fn tick_after(last: MonotonicTime, period: Duration, now: MonotonicTime) -> Mono
 }
 
 fn run_tick(edit firing: Firing, saves: [Save]) {
-  // Every save is applied or rejected, and so logged, before the output is chosen.
+  // Every save is logged as applied, rejected or waiting before the output is chosen.
   claim before Firing.tick(_) {
     every save in saves {
       any apply(_, done) returned _ { identical(done, save) }
@@ -72,6 +72,7 @@ fn apply(edit firing: Firing, save: Save) {
   claim match save.contents {
     :read(bytes) => Firing.apply(_, save.file, bytes) called
     :unreadable(_) => journal.unreadable(save.file) called
+    :held_up => journal.waiting(save.file) called
   }
 
   claim after Firing.apply(_, file, _) returned _ { journal.applied(file) called }
@@ -89,5 +90,6 @@ fn apply(edit firing: Firing, save: Save) {
       journal.applied(save.file, firing)
     }
     :unreadable(error) => journal.unreadable(save.file, error)
+    :held_up => journal.waiting(save.file)
   }
 }

@@ -30,9 +30,18 @@ AsLines is Log {
 fn fire_while(operator: concurrent fn() fails io.Error) { fire_in("control", operator) }
 
 fn fire_in(folder: Path, operator: concurrent fn() fails io.Error) {
+  fire_at(10, 100s, folder, operator)
+}
+
+fn fire_at(
+  speed: Speed,
+  duration: Duration,
+  folder: Path,
+  operator: concurrent fn() fails io.Error,
+) {
   with Log = AsLines {} {
     _ = tasks.all(
-      () => run(folder, pid.default_tuning, 10, 100s),
+      () => run(folder, pid.default_tuning, speed, duration),
       () => {
         _ = tasks.sleep(3.5s)
         operator()
@@ -53,6 +62,8 @@ fn column(name: Str) -> Text {
 }
 
 fn warnings() -> List<Text> { Log.lines.filter(line => line.starts_with("warn:")) }
+
+const mode_waits = `warn: waiting file=mode reason="it's open for writing, or keeps being saved"`
 
 test "a save is applied at the next tick, and is logged before the output that it causes" {
   fire_while(() => io.save("control/mode", "manual 22"))
@@ -122,7 +133,7 @@ test "a file that's being written isn't applied until it's closed" {
     file.close()  // The fake reports no close for a file that's only dropped.
   })
 
-  expect column("output") == "5 10 10 10 10 10 15 20 25 25" and warnings().is_empty()
+  expect column("output") == "5 10 10 10 10 10 15 20 25 25" and warnings() == [mode_waits]
 }
 
 // Opens a file, writes "manual 2" and finishes it as "manual 25" two ticks later.
@@ -138,18 +149,18 @@ fn write_slowly(path: Path, meanwhile: fn() fails io.Error) {
 
 test "half a file isn't applied when another program closes it, as touch does" {
   fire_while(() => write_slowly("control/mode", () => io.open_to_write("control/mode").close()))
-  expect column("output") == "5 10 10 10 10 15 20 25 25 25" and warnings().is_empty()
+  expect column("output") == "5 10 10 10 10 15 20 25 25 25" and warnings() == [mode_waits]
 }
 
 test "half a file isn't applied when it's renamed into place while it's open" {
   draft: Path = each("control/draft", "draft")
   fire_while(() => write_slowly(draft, () => io.rename(draft, "control/mode")))
-  expect column("output") == "5 10 10 10 10 15 20 25 25 25" and warnings().is_empty()
+  expect column("output") == "5 10 10 10 10 15 20 25 25 25" and warnings() == [mode_waits]
 }
 
 test "half a file isn't applied when the system loses events" {
   fire_while(() => write_slowly("control/mode", () => Watch.emit(-1, :events_lost, false, 0, [])))
-  expect column("output") == "5 10 10 10 10 15 20 25 25 25" and warnings().is_empty()
+  expect column("output") == "5 10 10 10 10 15 20 25 25 25" and warnings() == [mode_waits]
 }
 
 test "a file that's half written at the start waits, and doesn't hold up the other" {
@@ -161,7 +172,7 @@ test "a file that's half written at the start waits, and doesn't hold up the oth
     },
   )
 
-  expect column("output") == "0 0 0 5 10 15 20 25 25 25" and warnings().is_empty()
+  expect column("output") == "0 0 0 5 10 15 20 25 25 25" and warnings() == [mode_waits]
   expect column("setpoint") == "100 100 100 100 100 100 100 100 100 100"
 }
 
@@ -357,7 +368,7 @@ test "a save with no event waits for its writer" {
     drop(file)
   })
 
-  expect column("output") == "5 10 10 10 10 15 20 25 25 25" and warnings().is_empty()
+  expect column("output") == "5 10 10 10 10 15 20 25 25 25" and warnings() == [mode_waits]
 }
 
 test "a quick save with no event isn't applied by half, wherever it falls in a tick's reading" {
@@ -383,7 +394,7 @@ test "a save with no event has to be still for a second, if Linux won't say whet
     save_unreported("control/mode", "manual 25")
   })
 
-  expect column("output") == "5 10 10 10 10 15 20 25 25 25" and warnings().is_empty()
+  expect column("output") == "5 10 10 10 10 15 20 25 25 25" and warnings() == [mode_waits]
 }
 
 test "a save that couldn't be read is applied once it can be" {
@@ -396,6 +407,135 @@ test "a save that couldn't be read is applied once it can be" {
 
   expect column("output") == "5 10 10 10 10 15 20 20 20 20"
   expect warnings() == [`warn: rejected file=mode reason="access is denied"`]
+}
+
+// Returns the number of the tick, from 1, that each line which begins this way was logged for.
+fn ticks_with(start: Str) -> List<Int> {
+  var found = List<Int>(), tick = 1
+  for line in Log.lines {
+    if line.starts_with(start) { found.push(tick) }
+    if line.starts_with("info: tick") { tick += 1 }
+  }
+
+  found
+}
+
+fn rewrite(path: Path, text: Str) {
+  file = io.open_to_write(path)
+  file.resize(0)
+  file.add(text)
+  file.close()
+}
+
+// Saves a file while another program has it open, and keeps it open for a while.
+fn save_held_open(path: Path, text: Str, time: Duration) {
+  holder = io.open_to_write(path)
+  rewrite(path, text)
+  _ = tasks.sleep(time)
+  holder.close()
+}
+
+test "a save that another program holds up is logged as waiting once, a real second later" {
+  io.save("control/mode", "auto")
+  fire_at(100, 20m, "control", () => {
+    holder = io.open_to_write("control/mode")
+    _ = tasks.sleep(2050ms)
+    rewrite("control/mode", "manual 0")
+    _ = tasks.sleep(3s)
+    holder.close()
+    _ = tasks.sleep(1s)
+    rewrite("control/mode", "manual 10")
+  })
+
+  // There are ten ticks a second. The save was at 5.55s, and the close at 8.55s.
+  expect warnings() == [mode_waits] and ticks_with(mode_waits) == [66]
+  expect ticks_with("info: applied file=mode") == [1, 86, 96]
+  expect column("mode") == "auto ".repeat(85) + "manual ".repeat(35).trim_end()
+}
+
+test "a wait of less than a second isn't logged, however many ticks it lasts" {
+  fire_at(200, 20m, "control", () => save_held_open("control/mode", "manual 0", 990ms))
+  expect warnings().is_empty() and ticks_with("info: applied file=mode") == [1, 90]
+}
+
+test "a file that's open but unchanged isn't waiting, and a later save gets its whole second" {
+  stir = each("nothing", "touch", "same text", "lost events")
+  fire_while(() => {
+    holder = io.open_to_write("control/mode")
+    match stir {
+      "touch" => io.open_to_write("control/mode").close()
+      "same text" => rewrite("control/mode", "manual 10")
+      "lost events" => Watch.emit(-1, :events_lost, false, 0, [])
+      else => {}
+    }
+
+    _ = tasks.sleep(3s)
+    rewrite("control/mode", "manual 0")
+    _ = tasks.sleep(3s)
+    holder.close()
+  })
+
+  expect ticks_with("warn:") == [8] and column("output") == "5 10 10 10 10 10 10 10 10 5"
+}
+
+test "a file can be logged as waiting again once it has been applied or rejected" {
+  first = each("manual 20", "manual 2o")
+  fire_while(() => {
+    save_held_open("control/mode", first, 2s)
+    _ = tasks.sleep(1s)
+    save_held_open("control/mode", "manual 30", 3s)
+  })
+
+  expect ticks_with(mode_waits) == [5, 8]
+}
+
+test "each file has its own wait" {
+  fire_while(() => {
+    _ = tasks.all(
+      () => save_held_open("control/mode", "manual 20", 5s),
+      () => {
+        _ = tasks.sleep(1s)
+        save_held_open("control/setpoint", "jump to 200", 2s)
+      },
+    )
+  })
+
+  expect ticks_with(mode_waits) == [5] and ticks_with("warn: waiting file=setpoint reason=") == [6]
+  expect warnings().size == 2 and ticks_with("info: applied") == [1, 1, 7, 9]
+}
+
+test "a file that keeps being saved is logged as waiting once, even if its old text comes back" {
+  sim.set_max_delay(0ms)
+  fire_while(
+    () => for text in ["manual 20", "manual 10", "manual 30"] {
+      // One save comes between the ticks, and another just as the next tick reads the file.
+      rewrite("control/mode", text)
+      Watch.after(500500us, :closed_after_write, "control/mode")
+      _ = tasks.sleep(1s)
+    }
+  )
+
+  expect warnings() == [mode_waits] and ticks_with(mode_waits) == [5]
+  expect column("output") == "5 10 10 10 10 10 15 20 25 30"
+}
+
+test "with slow ticks, the first one that passes over a save says so if it has waited a second" {
+  // The ticks come at 10s, 20s and 30s. An ordinary save comes first, and isn't held up.
+  (pause, expected): (Duration, List<Int>) = each((4s, [1]), (6s, []))
+  fire_at(1, 30s, "control", () => {
+    rewrite("control/mode", "manual 20")
+    _ = tasks.sleep(pause)
+    save_held_open("control/mode", "manual 30", 7s - pause)
+  })
+
+  expect ticks_with("warn:") == expected and ticks_with("info: applied file=mode") == [2]
+}
+
+test "the second that a save with no event has to be still for isn't logged as a wait" {
+  hide_writers()
+  speed: Speed = each(10, 100)
+  fire_at(speed, 10s * speed, "control", () => save_unreported("control/mode", "manual 20"))
+  expect warnings().is_empty() and ticks_with("info: applied file=mode").size == 2
 }
 
 test "the firing stops if its folder is removed" {

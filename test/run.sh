@@ -86,6 +86,27 @@ ln -f draft control/mode
 finish_power 4
 await 'output=40.00'
 
+# A file that's only open logs nothing. A save that it holds up is logged as waiting, once.
+expect_waits() {
+  waits=$(tail -n "+$opened" log | grep -c 'warn: waiting file=mode reason=' || true)
+  [ "$waits" = "$1" ] || { echo "expected $1 waiting lines, but got $waits"; exit 1; }
+}
+
+opened=$seen
+exec 3>> control/mode
+touch control/mode
+sleep 1.5
+expect_waits 0
+echo 'manual 40.5' > control/mode
+await 'warn: waiting file=mode'
+sleep 1.5
+expect_absent 'power=40.50'
+exec 3>&-
+await 'applied file=mode mode=manual power=40.50'
+echo 'manual 40' > control/mode
+await 'applied file=mode mode=manual power=40.00'
+expect_waits 1
+
 # A typo, a pipe and a link are each rejected, and change nothing.
 echo 'atuo' > control/mode
 await 'rejected file=mode line=1 text="atuo"'
