@@ -17,6 +17,20 @@ grep -q 'applied file=setpoint steps=200000 step=1' log
 "$PROGRAM" control --speed 10000 --duration 10s 2> log
 grep -q 'applied file=setpoint steps=1 step=1' log
 
+# A firing finds its place again in 10 MB of copies of its move, with a step added above them.
+yes 'jump to 5' | head -n 999999 > control/setpoint
+{ echo 'hold 1h'; cat control/setpoint; } > edited
+: > log
+"$PROGRAM" control --speed 100 --duration 1h 2>> log &
+kiln=$!
+until grep -q 'info: tick' log; do kill -0 "$kiln"; sleep 0.05; done
+mv edited control/setpoint
+until grep -q 'steps=1000000' log; do kill -0 "$kiln"; sleep 0.05; done
+kill "$kiln"
+wait "$kiln" || [ $? = 143 ]
+ticks=$(sed '/steps=1000000/q' log | grep -c 'info: tick')
+grep -q "applied file=setpoint steps=1000000 step=$((ticks * 10 + 2))\$" log
+
 # A file that's larger than memory is rejected like any other. This one takes no room on the disk.
 truncate -s 200G control/setpoint
 "$PROGRAM" control --speed 10000 --duration 10s 2> log
