@@ -1,7 +1,7 @@
 # Notes
 
 ## Open questions
-- **When does a save's wait begin?** The ticket says "held up for one real second". Here that counts from the save, and not from the first tick that passes it over, so that slow ticks don't put off the warning. Linux is only asked about writers at a tick. So with ticks more than a second apart, a finished save that another program opens just before the tick is logged as waiting too.
+- **Does a firing that loses its control folder get a summary?** The ticket puts the summary just before `stopped`, but that ending has an error in place of `stopped`. The firing is over all the same, so here the summary is logged just before the error.
 
 ## Rules that must always hold
 1. The power is never below zero or above full.
@@ -12,6 +12,8 @@
 6. A file that I save is applied at the next tick, and is logged before the output that it causes. A file that I'm still writing isn't applied.
 7. While a schedule runs, altering or deleting steps above its current move changes no later setpoint or output, unless that adds or removes a copy of that move.
 8. No edit moves the setpoint by itself, and saving the same steps again changes nothing.
+9. A soak never ends before it has had its whole time within its band, and a cone ramp never ends before its cone is reached.
+10. Within a firing, the heatwork never falls, whatever I edit.
 
 ## Other rules
 - The kiln starts at 20 °C, in manual mode with the power off. It stays off until it has a valid mode file, and a first mode of `auto` counts as a switch from manual, so its first output is 0.
@@ -21,15 +23,20 @@
 - A drop in the setpoint doesn't clear the integral term, so a low target after a cooling can be overshot.
 - The schedule runs on in manual mode.
 - A step is under way from when the one before it ends. So a step that's added directly above a move under way is run, since no finished step has changed.
-- A schedule with no move yet, only holds, goes back to the first changed step that's finished.
+- A schedule with no move yet, only holds and soaks, goes back to the first changed step that's finished.
 - A hold is timed by the schedule, and doesn't wait for the load to catch up. If it's edited while it's under way, the time already held counts. If it's deleted, that time is forgotten, unless another hold takes its place in the same save.
-- Every step takes at least one second, even a jump or `hold 0m`.
+- A soak's time carries over an edit in the same way, but only to a soak with the same band. `soak 1h` and `soak 1h within 5` are the same step. A soak that's shortened to less than it has counted still ends only in a second that counts.
+- Every step takes at least one second, even a jump or `hold 0m`. A cone ramp moves the setpoint in its last second too, even if its cone was reached before it began.
+- The load and the heatwork at a tick stand for all of that tick's seconds, in either mode. Soaks, the heatwork and the peak go by the load and the setpoint as the controller gets them, to a thousandth of a degree, and not as the log rounds them.
+- Every step that ends is logged as `finished`, in order, just before that tick's line. A step that an edit skips isn't, and one that's run again is logged again.
+- A new firing begins whenever an edit sends an ended schedule back to step 1, by README.md's rule 2 or its rule 4. The first valid schedule doesn't begin one, however late it comes, and nor does sending a running schedule back.
+- A new firing's peak starts at the load's temperature then. The `time` of a `finished`, `tick` or `stopped` line still counts from the program's start.
 - One wrong line rejects the whole file. So does being empty, over 10 MB, missing, unreadable, a symbolic link or anything else but a regular file.
-- A hold has to be whole seconds, and can't be written in a smaller unit.
+- A hold or a soak has to be whole seconds, and can't be written in a smaller unit.
 - Lines may end in LF, CR LF or CR. Words may be in either case, `automatic` means `auto`, and a power may have two decimals and a `%`.
 - A save counts once no program has the file open for writing. A file that's being saved again just as a tick reads it waits for the next tick.
 - Of several saves in one tick, only the last counts, even if it's a typo.
-- When a changed file has been held up for one real second, the next tick logs `warn: waiting`, unless it can apply or reject the file. That's logged once, until the file is next applied or rejected. A file counts as changed once a tick finds that its bytes aren't those that were last applied or rejected, so touching an open file, or saving the same text to it, logs nothing.
+- When a changed file has been held up for one real second, the next tick logs `warn: waiting`, unless it can apply or reject the file. The second counts from the save, so with slow ticks, a finished save that another program opens just before the tick is logged too. It's logged once, until the file is next applied or rejected. A file counts as changed once a tick finds that its bytes aren't those that were last applied or rejected, so touching an open file, or saving the same text to it, logs nothing.
 - Where Linux won't say whether a file is open, a save counts once anyone closes the file or renames it into place. Rule 6 can't be kept in full there, and README.md gives the limits.
 - A change that Linux doesn't report, as through a hard link or from another machine, counts as a save too. So does becoming readable or unreadable. If Linux won't say whether that file is open, it first has to be still for a second.
 - At the start, and if Linux drops file events, both files count as saved. After many thousands of other changes in the folder during a suspend, a save can be a tick late, or be logged twice.
