@@ -5,7 +5,7 @@ must only panic explicitly
 import ./kiln { Kiln, Readings }
 import ./mode_file
 import ./pid { Controller, Integral, Mode, Tuning }
-import ./schedule { Schedule }
+import ./schedule { Finished, Schedule }
 import ./setpoint_file
 import ./units { Power, Temperature }
 
@@ -26,7 +26,13 @@ pub type Firing {
   }
 
 // What one tick measured and decided.
-pub data Report { readings: Readings, setpoint: Temperature, output: Power, integral: Integral? }
+pub data Report {
+  readings: Readings,
+  setpoint: Temperature,
+  output: Power,
+  integral: Integral?,
+  finished: List<Finished> = [],
+}
 
 // A firing starts cold, in manual mode with the power off, until its files say otherwise.
 pub fn Firing.new(tuning: Tuning) -> Firing {
@@ -120,13 +126,18 @@ pub fn Firing.tick(edit self) -> Report {
     power == old @controller.output and length == old @controller.tuning.tick
   }
 
+  // The steps that ended are all reported, once each and in order.
+  claim result.finished.size == @schedule.steps_done - old @schedule.steps_done
+  claim every at, step in result.finished { step.number == old @schedule.steps_done + at + 1 }
+
   seconds = @controller.tuning.tick
   @kiln.heat(@controller.output, seconds)
+  var finished = List<Finished>()
   for second in 0..seconds {
     invariant second == 0
       or (last Schedule.advance_one_second(advanced) returned _ and advanced == @schedule)
 
-    @schedule.advance_one_second()
+    if @schedule.advance_one_second() is some(step) { finished.push(step) }
   }
 
   @elapsed += Duration.from_seconds(seconds)
@@ -134,5 +145,11 @@ pub fn Firing.tick(edit self) -> Report {
   readings = @kiln.readings()
   setpoint = @schedule.setpoint()
   @controller.update(@mode, setpoint, readings.load)
-  Report { readings, setpoint, output: @controller.output, integral: @controller.integral }
+  Report {
+    readings,
+    setpoint,
+    output: @controller.output,
+    integral: @controller.integral,
+    finished,
+  }
 }

@@ -235,5 +235,13 @@ test "altering or deleting steps above the current move changes no later setpoin
 
   var firing = copy unedited
   firing.apply(:setpoint, "{move}\n{after}\n{move}\n{rest}")
-  expect firing.run_for(15m) == unedited.run_for(15m)
+
+  // The steps that finish are the same too, under their new numbers.
+  deleted = unedited.schedule.steps.size - firing.schedule.steps.size
+  var expected = unedited.run_for(15m)
+  for edit report in expected {
+    for edit step in report.finished { step.number -= deleted }
+  }
+
+  expect firing.run_for(15m) == expected
 }

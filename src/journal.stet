@@ -77,6 +77,15 @@ pub fn waiting(file: ControlFile) {
 }
 
 pub fn ticked(firing: Firing, report: Report) {
+  for step in report.finished {
+    logging.info("finished", [
+      ("step", "{step.number}"),
+      ("time", clock_time(firing.elapsed)),
+      ("setpoint", degrees(step.setpoint)),
+      ("load", degrees(report.readings.load)),
+    ])
+  }
+
   var fields: List<(LogLine, LogLine)> = [
     ("time", clock_time(firing.elapsed)),
     ("mode", mode_name(firing.mode)),

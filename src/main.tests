@@ -2,7 +2,7 @@
 import unix
 import server/scenarios { CommandResult, run_command, start_command, wait, write_file }
 
-fn with_files(setpoint: Str, mode: Str, scene: fn()) {
+fn with_files(setpoint: [u8], mode: Str, scene: fn()) {
   files: [(Str, [u8])] = [("control/setpoint", setpoint), ("control/mode", mode)]
   scenarios.run(main, autostart: false, files: files, scene)
 }
@@ -112,4 +112,68 @@ test "a missing folder or a wrong option is refused" with scenarios {
       expect run_command("control {option}").exit_code == 2
     }
   })
+}
+
+const example: [u8] = embed "../example/setpoint"
+
+// Fires a schedule in automatic mode, and returns the log's lines. The edit, if there is one, is
+// saved just after the tick at its time.
+fn fire(
+  steps: [u8],
+  hours: Int,
+  edit_made: (Duration, Str)? = none,
+  mode: Str = "auto",
+) -> List<Text> {
+  var log = ""
+  with_files(steps, mode, () => {
+    kiln = start_command("control --speed 10 --duration {hours}h")
+    if edit_made is some((time, edited)) {
+      wait((time + 5s) / 10)
+      write_file("control/setpoint", edited)
+    }
+
+    expect kiln.wait_for_exit(1h * hours) == 0
+    log = kiln.stderr()
+  })
+
+  log.lines().map(line => copy line.trim_prefix("info: "))
+}
+
+fn logged(log: [Text], start: Str) -> List<Text> { log.filter(line => line.starts_with(start)) }
+
+// The time on each `finished` line.
+fn end_times(log: [Text]) -> Text {
+  logged(log, "finished").filter_map(line => line.words().get(2)).join(" ").replace("time=", "")
+}
+
+test "the example's firing says when each step ended" with scenarios {
+  log = fire(example, 12)
+  expect end_times(log) == "1:20:00 2:20:00 7:20:00 10:24:00 10:34:00 10:34:10"
+  expect log.has("finished step=4 time=10:24:00 setpoint=1060.0 load=1059.6")
+}
+
+test "steps that end in one tick are logged in order before it, each with its own setpoint"
+    with scenarios {
+  log = fire(
+    "jump to 300\nramp to 301 at 3600/h\nhold 0m\njump to 50\nhold 1h",
+    1,
+    mode: "manual 0",
+  )
+  expect log[3..8] == [
+    "finished step=1 time=0:00:10 setpoint=300.0 load=20.0",
+    "finished step=2 time=0:00:10 setpoint=301.0 load=20.0",
+    "finished step=3 time=0:00:10 setpoint=301.0 load=20.0",
+    "finished step=4 time=0:00:10 setpoint=50.0 load=20.0",
+    "tick time=0:00:10 mode=manual step=5 setpoint=50.0 load=20.0 walls=20.0 elements=20.0 "
+      + "output=0.00",
+  ]
+}
+
+test "a step that an edit skips isn't logged as finished" with scenarios {
+  steps = "jump to 30\nramp to 60 at 60/h"
+  log = fire(steps, 1, (10m, "hold 1m\n{steps}"), mode: "manual 0")
+  expect logged(log, "finished") == [
+    "finished step=1 time=0:00:10 setpoint=30.0 load=20.0",
+    "finished step=3 time=0:30:10 setpoint=60.0 load=20.0",
+  ]
 }

@@ -160,8 +160,18 @@ fn shared_start(one: [Step], other: [Step]) -> Size {
   count
 }
 
-pub fn Schedule.advance_one_second(edit self) {
+// A step that has ended, numbered from 1, and where it left the setpoint.
+pub data Finished { number: Int, setpoint: Temperature }
+
+pub fn Schedule.advance_one_second(edit self) -> Finished? {
   claim @steps == old @steps
+
+  // A step is reported in the second that it ends, and at no other time.
+  claim match result {
+    some(finished) =>
+      finished.number == @steps_done == old @steps_done + 1 and finished.setpoint == @setpoint()
+    none => @steps_done == old @steps_done
+  }
 
   // A ramp never passes its target or goes faster than its rate, and a hold or the end of the
   // schedule leaves the setpoint where it is.
@@ -192,7 +202,7 @@ pub fn Schedule.advance_one_second(edit self) {
     }
   }
 
-  step = @steps.get(@steps_done) else return
+  step = @steps.get(@steps_done) else return none
   is_done = match step {
     :ramp(target, rate) => {
       goal = target * parts_per_degree
@@ -207,7 +217,9 @@ pub fn Schedule.advance_one_second(edit self) {
   }
 
   @seconds_held = if step is :hold(_) and not is_done { @seconds_held + 1 } else { 0 }
-  if is_done { @steps_done += 1 }
+  if not is_done { return none }
+  @steps_done += 1
+  Finished { number: @steps_done, setpoint: @setpoint() }
 }
 
 spec fn copies(steps: [Step], step: Step) -> Int { steps.count(other => other == step) }
@@ -261,8 +273,8 @@ pub fn futures_stay_the_same(take one: Schedule, take other: Schedule) -> ProofO
   claim result
 
   spec were_same = one.has_same_future(other)
-  one.advance_one_second()
-  other.advance_one_second()
+  _ = one.advance_one_second()
+  _ = other.advance_one_second()
   proof_only(
     if were_same {
       one.has_same_future(other) and one.setpoint() == other.setpoint()

@@ -6,7 +6,7 @@ fn started(steps: List<Step>) -> Schedule {
 
 // Runs the schedule on, and returns its setpoint and step.
 fn Schedule.after(edit self, time: Duration) -> (Temperature, Int?) {
-  for _ in 0..time.seconds() { @advance_one_second() }
+  for _ in 0..time.seconds() { _ = @advance_one_second() }
   (@setpoint(), @step_number())
 }
 
