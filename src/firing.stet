@@ -8,6 +8,7 @@ import ./pid { Controller, Integral, Mode, Tuning }
 import ./schedule { Finished, Schedule }
 import ./setpoint_file
 import ./units { Power, Temperature }
+import ./ware { Ware }
 
 // The names of the cases are the names of the files.
 pub type ControlFile = setpoint | mode
@@ -16,6 +17,7 @@ pub type Firing {
   pub readonly elapsed: Duration,
   pub readonly mode: Mode,
   pub readonly schedule: Schedule,
+  pub readonly ware: Ware,
   controller: Controller,
   kiln: Kiln,
 }
@@ -45,6 +47,7 @@ pub fn Firing.new(tuning: Tuning) -> Firing {
     elapsed: 0s,
     mode: :manual(0),
     schedule: Schedule.new(kiln.room_celsius),
+    ware: Ware.new(),
     controller: Controller.new(tuning, cold.readings().load),
     kiln: cold,
   }
@@ -126,12 +129,21 @@ pub fn Firing.tick(edit self) -> Report {
     power == old @controller.output and length == old @controller.tuning.tick
   }
 
+  // The ware gets the whole tick at the load that's reported, and never loses heatwork.
+  claim @ware.heatwork >= old @ware.heatwork and Ware.add_tick.calls.size == 1
+  claim every Ware.add_tick(_, load, length) returned _ {
+    load == result.readings.load and length == @controller.tuning.tick
+  }
+
   // The steps that ended are all reported, once each and in order.
   claim result.finished.size == @schedule.steps_done - old @schedule.steps_done
   claim every at, step in result.finished { step.number == old @schedule.steps_done + at + 1 }
 
   seconds = @controller.tuning.tick
   @kiln.heat(@controller.output, seconds)
+  readings = @kiln.readings()
+  @ware.add_tick(readings.load, seconds)
+
   var finished = List<Finished>()
   for second in 0..seconds {
     invariant second == 0
@@ -142,7 +154,6 @@ pub fn Firing.tick(edit self) -> Report {
 
   @elapsed += Duration.from_seconds(seconds)
 
-  readings = @kiln.readings()
   setpoint = @schedule.setpoint()
   @controller.update(@mode, setpoint, readings.load)
   Report {

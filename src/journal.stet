@@ -5,11 +5,13 @@ import io
 import logging
 import system
 import tasks
+import ./cones
 import ./control_text { Rejection }
 import ./firing { ControlFile, Firing, Report }
 import ./pid { Integral, Mode, Tuning }
 import ./schedule { Schedule }
-import ./units { Percent, Temperature }
+import ./units { Celsius, Percent }
+import ./ware { Ware }
 
 // The log is all that a firing makes, so the program ends if it can't be written. The usual log
 // would drop the line. There's nowhere to say why, so only the exit code does.
@@ -98,7 +100,7 @@ pub fn ticked(firing: Firing, report: Report) {
   ]
 
   if report.integral is some(term) { fields.push(("integral", percent(term))) }
-  logging.info("tick", fields)
+  logging.info("tick", fields + cone_fields(firing.ware))
 }
 
 pub fn stopped(firing: Firing) {
@@ -123,9 +125,14 @@ fn current_step(schedule: Schedule) -> LogLine {
   if schedule.step_number() is some(number) { "{number}" } else { "none" }
 }
 
+fn cone_fields(ware: Ware) -> List<(LogLine, LogLine)> {
+  cone = cones.hottest_reached(ware.heatwork) else return []
+  [("heatwork", degrees(ware.heatwork)), ("cone", cone.label)]
+}
+
 type Tenths = Decimal(1)
 
-fn degrees(temperature: Temperature) -> LogLine {
+fn degrees(temperature: Celsius) -> LogLine {
   "{Tenths.from_decimal(temperature, :half_up) else panic("it has fewer digits")}"
 }
 

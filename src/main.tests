@@ -146,10 +146,16 @@ fn end_times(log: [Text]) -> Text {
   logged(log, "finished").filter_map(line => line.words().get(2)).join(" ").replace("time=", "")
 }
 
-test "the example's firing says when each step ended" with scenarios {
+fn tick_at(log: [Text], time: Str) -> Text { logged(log, "tick time={time} ").join("\n") }
+
+test "the example's firing says when each step ended, and what the ware got" with scenarios {
   log = fire(example, 12)
   expect end_times(log) == "1:20:00 2:20:00 7:20:00 10:24:00 10:34:00 10:34:10"
   expect log.has("finished step=4 time=10:24:00 setpoint=1060.0 load=1059.6")
+  expect log.first_where(line => line.contains("cone") or line.contains("heatwork"))
+    == tick_at(log, "7:18:20")
+  expect tick_at(log, "7:18:20").ends_with(" heatwork=586.1 cone=022")
+  expect tick_at(log, "10:34:10").ends_with(" heatwork=1059.1 cone=05")
 }
 
 test "steps that end in one tick are logged in order before it, each with its own setpoint"
