@@ -47,7 +47,7 @@ pub fn Firing.new(tuning: Tuning) -> Firing {
     elapsed: 0s,
     mode: :manual(0),
     schedule: Schedule.new(kiln.room_celsius),
-    ware: Ware.new(),
+    ware: Ware.new(cold.readings().load),
     controller: Controller.new(tuning, cold.readings().load),
     kiln: cold,
   }
@@ -131,8 +131,10 @@ pub fn Firing.tick(edit self) -> Report {
 
   // The ware gets the whole tick at the load that's reported, and never loses heatwork.
   claim @ware.heatwork >= old @ware.heatwork and Ware.add_tick.calls.size == 1
-  claim every Ware.add_tick(_, load, length) returned _ {
-    load == result.readings.load and length == @controller.tuning.tick
+  claim every Ware.add_tick(_, load, length, drawn) returned _ {
+    load == result.readings.load
+      and length == @controller.tuning.tick
+      and drawn == kiln.energy_drawn(old @controller.output, length)
   }
 
   // The steps that ended are all reported, once each and in order.
@@ -142,7 +144,7 @@ pub fn Firing.tick(edit self) -> Report {
   seconds = @controller.tuning.tick
   @kiln.heat(@controller.output, seconds)
   readings = @kiln.readings()
-  @ware.add_tick(readings.load, seconds)
+  @ware.add_tick(readings.load, seconds, kiln.energy_drawn(@controller.output, seconds))
 
   var finished = List<Finished>()
   for second in 0..seconds {

@@ -10,7 +10,7 @@ import ./control_text { Rejection }
 import ./firing { ControlFile, Firing, Report }
 import ./pid { Integral, Mode, Tuning }
 import ./schedule { Schedule }
-import ./units { Celsius, Percent }
+import ./units { Celsius, Joules, Percent }
 import ./ware { Ware }
 
 // The log is all that a firing makes, so the program ends if it can't be written. The usual log
@@ -103,6 +103,16 @@ pub fn ticked(firing: Firing, report: Report) {
   logging.info("tick", fields + cone_fields(firing.ware))
 }
 
+pub fn summary(ware: Ware) {
+  fields: List<(LogLine, LogLine)> = [
+    ("time", clock_time(ware.time_fired)),
+    ("peak", degrees(ware.peak)),
+    ("kwh", kilowatt_hours(ware.energy)),
+  ]
+
+  logging.info("summary", fields + cone_fields(ware))
+}
+
 pub fn stopped(firing: Firing) {
   logging.info("stopped", [("time", clock_time(firing.elapsed))])
 }
@@ -138,6 +148,13 @@ fn degrees(temperature: Celsius) -> LogLine {
 
 fn percent(term: Integral) -> LogLine {
   "{Percent.from_decimal(term, :half_up) else panic("it has fewer digits")}"
+}
+
+type Hundredths = Decimal(2)
+
+fn kilowatt_hours(energy: Joules) -> LogLine {
+  per_kwh = Joules(3_600_000)
+  "{Hundredths.from_ratio(energy.units, per_kwh.units, :half_up) else panic("it has fewer digits")}"
 }
 
 fn clock_time(elapsed: Duration) -> LogLine {

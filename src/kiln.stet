@@ -1,10 +1,10 @@
 // A thermal model of a 7 kW studio kiln, as three bodies that trade heat: the elements, the walls
 // and the load. Only the elements are heated, and only the walls lose heat to the room.
-import ./units { Celsius, Power, Temperature, TickSeconds }
+import ./units { Celsius, Joules, Power, Temperature, TickSeconds }
 
 pub const room_celsius = 20
 
-const full_watts = 7000.0
+const full_watts = 7000
 
 // Heat capacities, in joules for each degree.
 const elements_capacity = 4_000.0
@@ -40,7 +40,7 @@ pub fn Kiln.new() -> Kiln {
 
 // The model moves a second at a time, so it's stable and gives the same result for any tick.
 pub fn Kiln.heat(edit self, power: Power, seconds: TickSeconds) {
-  supplied = full_watts * F64(power) / 100.0
+  supplied = F64(full_watts) * F64(power) / 100.0
   for _ in 0..seconds {
     into_walls = elements_to_walls.watts(@elements, @walls)
     into_load = elements_to_load.watts(@elements, @load)
@@ -51,6 +51,11 @@ pub fn Kiln.heat(edit self, power: Power, seconds: TickSeconds) {
     @walls += (into_walls - across - lost) / walls_capacity
     @load += (into_load + across) / load_capacity
   }
+}
+
+// What the elements draw in one tick.
+pub fn energy_drawn(power: Power, seconds: TickSeconds) -> Joules {
+  Joules.units(full_watts * power.units * seconds / 1000)
 }
 
 pub fn Kiln.readings(self) -> Readings {

@@ -27,6 +27,12 @@ test "a cold kiln stores nearly all the energy of its first minute, and no more"
   expect 209_900.0 < kiln.stored_joules() - Kiln.new().stored_joules() <= 210_000.0
 }
 
+test energy_drawn {
+  0, 60   => 0
+  0.01, 1 => 0.7
+  100, 60 => 420_000
+}
+
 test "full power reaches cone 10 in a working day, and levels off above 1400 °C" {
   expect after_hours(100, 3).readings().load < 1285 < after_hours(100, 8).readings().load
   hottest = after_hours(100, 100).readings()

@@ -17,6 +17,7 @@ test "the whole log of a short firing" with scenarios {
         info: tick time=0:00:10 mode=auto step=1 setpoint=21.0 load=20.0 walls=20.0 elements=20.0 output=0.00 integral=0.00
         info: tick time=0:00:20 mode=auto step=1 setpoint=22.0 load=20.0 walls=20.0 elements=20.0 output=5.00 integral=0.00
         info: tick time=0:00:30 mode=auto step=1 setpoint=23.0 load=20.0 walls=20.0 elements=20.8 output=10.00 integral=0.00
+        info: summary time=0:00:30 peak=20.0 kwh=0.00
         info: stopped time=0:00:30
 
         """,
@@ -42,7 +43,9 @@ test "the options set the tuning" with scenarios {
     log = run_command("control --duration 2m --tick 60 --max-step 12.5 --kp 1 --ki 2 --kd 3").stderr
     expect log.contains("tick=60s max_step=12.50 kp=1.000 ki=2.000 kd=3.000\n")
     expect log.count("info: tick") == 2
-      and log.ends_with("output=25.00\ninfo: stopped time=0:02:00\n")
+      and log.ends_with(
+        "output=25.00\ninfo: summary time=0:02:00 peak=20.4 kwh=0.01\ninfo: stopped time=0:02:00\n"
+      )
   })
 }
 
@@ -72,7 +75,8 @@ test "ticks keep to the speed, until a signal stops them" with scenarios {
     wait(61s)
     kiln.signal(signal)
     expect kiln.wait_for_exit(1s) == exit_code
-    expect kiln.stderr().ends_with("info: stopped time=0:05:00\n")
+    expect kiln.stderr()
+      .ends_with("info: summary time=0:05:00 peak=20.0 kwh=0.00\ninfo: stopped time=0:05:00\n")
   })
 }
 
@@ -148,6 +152,8 @@ fn end_times(log: [Text]) -> Text {
 
 fn tick_at(log: [Text], time: Str) -> Text { logged(log, "tick time={time} ").join("\n") }
 
+const example_summary = "summary time=12:00:00 peak=1064.7 kwh=33.65 heatwork=1065.3 cone=04"
+
 test "the example's firing says when each step ended, and what the ware got" with scenarios {
   log = fire(example, 12)
   expect end_times(log) == "1:20:00 2:20:00 7:20:00 10:24:00 10:34:00 10:34:10"
@@ -156,6 +162,8 @@ test "the example's firing says when each step ended, and what the ware got" wit
     == tick_at(log, "7:18:20")
   expect tick_at(log, "7:18:20").ends_with(" heatwork=586.1 cone=022")
   expect tick_at(log, "10:34:10").ends_with(" heatwork=1059.1 cone=05")
+  expect logged(log, "summary").size == 1
+  expect log.last_items(2) == [example_summary, "stopped time=12:00:00"]
 }
 
 test "steps that end in one tick are logged in order before it, each with its own setpoint"

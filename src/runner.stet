@@ -36,11 +36,16 @@ pub fn run(folder: Path, tuning: Tuning, speed: Speed, duration: Duration) {
   var next_tick = Clock.monotonic()
   while firing.elapsed < duration {
     next_tick = tick_after(next_tick, period, Clock.monotonic())
-    saves = control.saves_until(next_tick)
+    saves = control.saves_until(next_tick) catch e {
+      journal.summary(firing.ware)
+      fail e
+    }
+
     if tasks.is_canceled() { break }
     run_tick(edit firing, saves)
   }
 
+  journal.summary(firing.ware)
   journal.stopped(firing)
 }
 

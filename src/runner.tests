@@ -541,6 +541,7 @@ test "the second that a save with no event has to be still for isn't logged as a
 test "the firing stops if its folder is removed" {
   expect fire_while(() => io.remove_tree("control")) fails io.Error { reason: :missing, .. }
   expect column("output") == "5 10 10"
+  expect Log.lines.last() == "info: summary time=0:00:30 peak=20.0 kwh=0.00"
 }
 
 test "the firing stops once its path doesn't lead to its folder, whichever part was moved" {

@@ -10,5 +10,7 @@ pub type Percent = Decimal(2)
 // A share of the elements' full power.
 pub type Power = Percent where 0 <= it <= 100
 
+pub type Joules = Decimal(1)
+
 // The length of one tick, in seconds of kiln time.
 pub type TickSeconds = Int where 1 <= it <= 60
