@@ -53,8 +53,9 @@ pub fn Firing.new(tuning: Tuning) -> Firing {
   }
 }
 
-// Puts a file's contents in force for the next tick, or fails with the reason not to.
-pub fn Firing.apply(edit self, file: ControlFile, contents: [u8]) {
+// Puts a file's contents in force for the next tick, or fails with the reason not to. If that
+// starts a new firing, it returns the ware from the last one.
+pub fn Firing.apply(edit self, file: ControlFile, contents: [u8]) -> Ware? {
   // A file that doesn't parse is rejected, and a rejected file changes nothing at all.
   claim if succeeds and file is :mode { @mode == mode_file.parse(contents) }
   claim if succeeds and file is :setpoint { @schedule.steps == setpoint_file.parse(contents) }
@@ -68,7 +69,19 @@ pub fn Firing.apply(edit self, file: ControlFile, contents: [u8]) {
   claim if file is :setpoint and setpoint_file.parse(contents) returns steps {
     succeeds
       and @schedule.steps == steps
-      and identical(self, Firing { ..old self, schedule: @schedule })
+      and identical(self, Firing { ..old self, schedule: @schedule, ware: @ware })
+  }
+
+  // The ware is new just when an edit sends an ended schedule back to step 1. No other edit touches
+  // it, so within a firing no edit takes heatwork away.
+  claim if succeeds {
+    if old @schedule.steps_done == old @schedule.steps.size > 0 and @schedule.steps_done == 0 {
+      result is some(fired)
+        and identical(fired, old @ware)
+        and identical(@ware, Ware.new(@kiln.readings().load))
+    } else {
+      result is none and identical(@ware, old @ware)
+    }
   }
 
   // The new steps go into the schedule that's running, so its rules on edits hold of the firing.
@@ -78,8 +91,17 @@ pub fn Firing.apply(edit self, file: ControlFile, contents: [u8]) {
 
   match file {
     :mode => @mode = mode_file.parse(contents)
-    :setpoint => @schedule.replace_steps(setpoint_file.parse(contents))
+    :setpoint => {
+      // Before its first valid file, a firing has no schedule that could have ended.
+      had_ended = @schedule.step_number() is none and not @schedule.steps.is_empty()
+      @schedule.replace_steps(setpoint_file.parse(contents))
+      if had_ended and @schedule.steps_done == 0 {
+        return replace(edit @ware, Ware.new(@kiln.readings().load))
+      }
+    }
   }
+
+  none
 }
 
 // Lets one tick go by at the last output, and then chooses the next. The thermocouple that the

@@ -3,8 +3,8 @@ import ./units { Celsius }
 
 fn automatic(steps: Str, tuning: Tuning = pid.default_tuning) -> Firing {
   var firing = Firing.new(tuning)
-  firing.apply(:setpoint, steps)
-  firing.apply(:mode, "auto")
+  _ = firing.apply(:setpoint, steps)
+  _ = firing.apply(:mode, "auto")
   firing
 }
 
@@ -41,25 +41,25 @@ test "the default gains settle at any tick" {
 
 test "taking over far above the setpoint doesn't overfire the next target" {
   var firing = Firing.new(pid.default_tuning)
-  firing.apply(:mode, "manual 100")
+  _ = firing.apply(:mode, "manual 100")
   _ = firing.run_for(3h)
-  firing.apply(:mode, "auto")
+  _ = firing.apply(:mode, "auto")
   expect firing.tick().output == 100
-  firing.apply(:setpoint, "jump to 1000")
+  _ = firing.apply(:setpoint, "jump to 1000")
   expect firing.run_for(3h).all(report => report.excess() < 8)
 }
 
 test "taking over a warm kiln doesn't boil the ware that's then candled at 90 °C" {
   var firing = Firing.new(pid.default_tuning)
-  firing.apply(:mode, "manual 30")
+  _ = firing.apply(:mode, "manual 30")
   _ = firing.run_for(20m)
-  firing.apply(:mode, each("manual 0", "manual 10"))
+  _ = firing.apply(:mode, each("manual 0", "manual 10"))
   _ = firing.run_for(10m)
 
   // The setpoint is still at 20 °C, which is some 40 °C below the load.
-  firing.apply(:mode, "auto")
+  _ = firing.apply(:mode, "auto")
   _ = firing.run_for(1m)
-  firing.apply(:setpoint, "jump to 90")
+  _ = firing.apply(:setpoint, "jump to 90")
   expect firing.run_for(2h).all(report => report.excess() < 8)
 }
 
@@ -88,8 +88,8 @@ test "the rules hold for any tuning, whatever the operator does" (
     }
 
     if save is some((file, text)) {
-      firing.apply(file, text)
-      twin.apply(file, text)
+      _ = firing.apply(file, text)
+      _ = twin.apply(file, text)
     }
 
     if action is :typo(file) {
@@ -129,7 +129,7 @@ const bisque = """
 fn edited_at(time: Duration, steps: Str, edited: Str) -> Firing {
   var firing = automatic(steps)
   _ = firing.run_for(time)
-  firing.apply(:setpoint, edited)
+  _ = firing.apply(:setpoint, edited)
   firing
 }
 
@@ -234,7 +234,7 @@ test "altering or deleting steps above the current move changes no later setpoin
   for _ in 1..ticks { _ = unedited.tick() }
 
   var firing = copy unedited
-  firing.apply(:setpoint, "{move}\n{after}\n{move}\n{rest}")
+  _ = firing.apply(:setpoint, "{move}\n{after}\n{move}\n{rest}")
 
   // The steps that finish are the same too, under their new numbers.
   deleted = unedited.schedule.steps.size - firing.schedule.steps.size
@@ -244,4 +244,40 @@ test "altering or deleting steps above the current move changes no later setpoin
   }
 
   expect firing.run_for(15m) == expected
+}
+
+test "the ware is new whenever an edit sends an ended schedule back to step 1" {
+  (steps, edited): (Str, Str) = each(
+    ("jump to 700\nhold 3h\njump to 20", "jump to 700\nhold 2h\njump to 20"),
+    ("jump to 700\nhold 3h", "jump to 710\nhold 3h"),
+  )
+
+  var firing = automatic(steps)
+  last = firing.run_for(4h)[4 * 360 - 1]
+  before = copy firing.ware
+  expect before.heatwork > 700 and firing.apply(:setpoint, edited) == before
+  expect firing.ware == Ware.new(last.readings.load) and firing.elapsed == 4h
+}
+
+test "the ware stays if a running schedule goes back to step 1, or an ended one to a later step" {
+  steps = "jump to 700\nhold 3h"
+  (time, edited, step): (Duration, Str, Int?) = each(
+    (2h, "jump to 20", 1),
+    (4h, "jump to 700\nhold 2h", 2),
+    (4h, "jump to 700\nhold 3h\njump to 20", 3),
+    (4h, steps, none),
+  )
+
+  var firing = automatic(steps)
+  _ = firing.run_for(time)
+  before = copy firing.ware
+  expect firing.apply(:setpoint, edited) is none and firing.schedule.step_number() == step
+  expect firing.ware == before
+}
+
+test "the first schedule doesn't start a new firing, however late it comes" {
+  var firing = Firing.new(pid.default_tuning)
+  _ = firing.apply(:mode, "manual 100")
+  _ = firing.run_for(2h)
+  expect firing.apply(:setpoint, "hold 1h") is none and firing.ware.time_fired == 2h
 }

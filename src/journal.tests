@@ -5,8 +5,8 @@ with Log = FakeLog.new()
 
 fn logged_tick(report: Report) -> Text {
   var firing = Firing.new(pid.default_tuning)
-  firing.apply(:setpoint, "jump to 600\nhold 1h")
-  firing.apply(:mode, if report.integral is none { "manual 0" } else { "auto" })
+  _ = firing.apply(:setpoint, "jump to 600\nhold 1h")
+  _ = firing.apply(:mode, if report.integral is none { "manual 0" } else { "auto" })
   _ = firing.tick()
   ticked(firing, report)
   Log.lines.last() else ""
@@ -44,10 +44,10 @@ test "any tick's numbers read back from the log, to the nearest last digit" (rep
 
 test "an applied schedule is logged with its size, and the step that the firing goes on from" {
   var firing = Firing.new(pid.default_tuning)
-  firing.apply(:setpoint, "jump to 600\nhold 1h")
+  _ = firing.apply(:setpoint, "jump to 600\nhold 1h")
   _ = firing.tick()
   for steps in ["jump to 600\nhold 1h\njump to 20", "jump to 600"] {
-    firing.apply(:setpoint, steps)
+    _ = firing.apply(:setpoint, steps)
     applied(:setpoint, firing)
   }
 

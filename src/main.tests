@@ -132,7 +132,7 @@ fn fire(
   with_files(steps, mode, () => {
     kiln = start_command("control --speed 10 --duration {hours}h")
     if edit_made is some((time, edited)) {
-      wait((time + 5s) / 10)
+      wait((time + 5s) / 10, jumps: time.seconds())  // With too few jumps, it would miss ticks.
       write_file("control/setpoint", edited)
     }
 
@@ -190,4 +190,14 @@ test "a step that an edit skips isn't logged as finished" with scenarios {
     "finished step=1 time=0:00:10 setpoint=30.0 load=20.0",
     "finished step=3 time=0:30:10 setpoint=60.0 load=20.0",
   ]
+}
+
+test "a new firing's summary has only its own figures, from a kiln that is still hot"
+    with scenarios {
+  log = fire(example, 13, (12h, "jump to 0"))
+  at = log.find("applied file=setpoint steps=1 step=1") else panic("the edit is applied")
+  expect log[at - 1].starts_with("tick time=12:00:00 ") and log[at + 1] == example_summary
+  expect log[at - 1].contains(" load=761.9 ")
+  expect log.last_items(2)
+    == ["summary time=1:00:00 peak=761.9 kwh=0.00 heatwork=739.6 cone=017", "stopped time=13:00:00"]
 }

@@ -86,13 +86,20 @@ fn apply(edit firing: Firing, save: Save) {
   claim every Firing.apply(changed) returned _ { identical(changed, firing) }
   claim journal.applied called or identical(firing, old firing)
 
+  // An edit that ends a firing is followed by that firing's summary, and no other edit is.
+  claim after Firing.apply(_) returned some(_) { journal.summary called }
+  claim before journal.summary(logged) {
+    journal.applied called and last Firing.apply returned some(ware) and identical(ware, logged)
+  }
+
   match save.contents {
     :read(bytes) => {
-      firing.apply(save.file, bytes) catch rejection {
+      unloaded = firing.apply(save.file, bytes) catch rejection {
         return journal.rejected(save.file, rejection)
       }
 
       journal.applied(save.file, firing)
+      if unloaded is some(ware) { journal.summary(ware) }
     }
     :unreadable(error) => journal.unreadable(save.file, error)
     :held_up => journal.waiting(save.file)
