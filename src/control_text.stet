@@ -11,6 +11,7 @@ pub table Problem | message: Str {
   bad_target      | "the temperature has to be a whole number from 0 to 1400"
   bad_rate        | "the rate has to be a whole number from 1 to 9999, and end in /h"
   bad_hold        | "the time has to be whole seconds, with units as in 90s, 30m or 1h30m"
+  bad_band        | "the band has to be a whole number from 1 to 100, as in 'soak 15m within 2'"
 }
 
 // Why a file can't be used. `line` is none if the problem is with the whole file.

@@ -201,3 +201,54 @@ test "a new firing's summary has only its own figures, from a kiln that is still
   expect log.last_items(2)
     == ["summary time=1:00:00 peak=761.9 kwh=0.00 heatwork=739.6 cone=017", "stopped time=13:00:00"]
 }
+
+// The line for the end of a step, from its time on.
+fn end_of(log: [Text], step: Int) -> Text {
+  start = "finished step={step} "
+  logged(log, start).map(line => line.trim_prefix(start)).join("\n")
+}
+
+test "a soak waits for a load that lags, where a hold doesn't" with scenarios {
+  steps = "ramp to 1285 at 200/h\nsoak 15m\njump to 20"
+  log = fire(steps, 10)
+  expect end_of(log, 1) == "time=6:19:30 setpoint=1285.0 load=1205.0"
+  expect end_of(log, 2) == "time=7:21:50 setpoint=1285.0 load=1286.7"
+  expect logged(log, "summary")
+    == ["summary time=10:00:00 peak=1287.3 kwh=41.96 heatwork=1294.0 cone=10"]
+
+  expect logged(fire(steps.replace("soak", "hold"), 10), "summary") is [held]
+    and held.contains(" peak=1232.3 ")
+    and held.ends_with(" heatwork=1227.8 cone=6")
+}
+
+test "a soak waits for the load to cool" with scenarios {
+  start = "ramp to 805 at 220/h\njump to 482"
+  log = fire("{start}\nsoak 1h", 8)
+  expect end_times(log) == "3:34:10 3:34:10 6:59:30"
+  expect end_of(log, 1).contains(" setpoint=805.0 ") and end_of(log, 2).contains(" setpoint=482.0 ")
+  expect end_of(fire("{start}\nsoak 0m within 50", 6), 3)
+    == "time=5:30:20 setpoint=482.0 load=531.9"
+}
+
+test "a soak pauses while the load overshoots" with scenarios {
+  expect end_times(fire("ramp to 200 at 180/h\nsoak 1h", 3)) == "1:00:00 2:04:00"
+}
+
+test "time carries over an edit only to a step that counts it the same way" with scenarios {
+  (step, edited, end): (Str, Str, Str) = each(
+    ("soak 1h", "soak 2h", "3:04:00"),
+    ("soak 1h", "soak 1h within 5", "2:04:00"),
+    ("soak 1h", "soak 1h within 4", "2:30:00"),
+    ("soak 1h", "hold 1h", "2:30:00"),
+    ("hold 1h", "soak 1h", "2:30:00"),
+  )
+
+  ramp = "ramp to 200 at 180/h"
+  expect end_times(fire("{ramp}\n{step}", 4, (90m, "{ramp}\n{edited}"))) == "1:00:00 {end}"
+}
+
+test "a soak counts in manual mode, and can wait for ever" with scenarios {
+  log = fire("jump to 25\nsoak 1m\njump to 26\nsoak 0m", 1, mode: "manual 0")
+  expect end_times(log) == "0:00:10 0:01:10 0:01:10"
+  expect logged(log, "summary") == ["summary time=1:00:00 peak=20.0 kwh=0.00"]
+}

@@ -7,10 +7,14 @@ import ./units { Celsius, Temperature }
 pub type Degrees = Int where 0 <= it <= 1400
 pub type DegreesPerHour = Int where 1 <= it <= 9999
 
+// How far the load may be from the setpoint, either way, for a soak's second to count.
+pub type Band = Int where 1 <= it <= 100
+
 pub type Step =
   | ramp(target: Degrees, rate: DegreesPerHour)
   | jump(target: Degrees)
   | hold(seconds: Size)
+  | soak(seconds: Size, band: Band)
 
 // The setpoint is kept in 3600ths of a degree. In each second a ramp then moves by exactly its
 // hourly rate, so it never drifts.
@@ -25,7 +29,7 @@ pub type Schedule {
 }
   claim @steps_done <= @steps.size
   // Time that was held never carries over to some later hold.
-  claim @seconds_held == 0 or @steps.get(@steps_done) is some(:hold(_))
+  claim @seconds_held == 0 or @steps.get(@steps_done) is some(:hold(_) | :soak(_, _))
 
 pub fn Schedule.new(start: Degrees) -> Schedule {
   claim result.steps.is_empty() and result.setpoint().units == start * 1000
@@ -85,6 +89,13 @@ pub fn Schedule.replace_steps(edit self, take steps: List<Step>) {
     every at in 0..move { @steps.get(at) == (old @steps)[at] }
   }
 
+  // No edit gives a soak any time that wasn't counted within its own band.
+  claim if @steps.get(@steps_done) is some(:soak(_, band)) and @seconds_held > 0 {
+    (old @steps).get(old @steps_done) is some(:soak(_, counted_in))
+      and counted_in == band
+      and @seconds_held == old @seconds_held
+  }
+
   // Saving the same schedule again changes nothing.
   claim if old steps == old @steps { self == old self }
 
@@ -111,9 +122,21 @@ fn Schedule.go_on_from(edit self, from: Size, take steps: List<Step>, to: Size) 
   claim @steps == old steps and @level == old @level and @goes_on_from(old self, from, to)
 
   kept = shared_start(@steps[from..@steps_done], steps[to..])
-  if from + kept < @steps_done or steps.get(to + kept) is not some(:hold(_)) { @seconds_held = 0 }
+  if from + kept < @steps_done or not counts_alike(@steps.get(@steps_done), steps.get(to + kept)) {
+    @seconds_held = 0
+  }
+
   @steps_done = to + kept
   @steps = steps
+}
+
+// Whether the time that one step has counted is good for another that takes its place.
+fn counts_alike(step: Step?, edited: Step?) -> Bool {
+  match (step, edited) {
+    (some(:hold(_)), some(:hold(_))) => true
+    (some(:soak(_, band)), some(:soak(_, edited_band))) => band == edited_band
+    else => false
+  }
 }
 
 // A move is a ramp or a jump. The current one is under way, or else is the last that was finished.
@@ -126,7 +149,7 @@ fn Schedule.current_move(self) -> Size? {
     if at <= @steps_done and step is :ramp(_, _) | :jump(_) { result is some(move) and move >= at }
   }
 
-  @steps.first_items(@steps_done + 1).find_last_where(step => step is not :hold(_))
+  @steps.first_items(@steps_done + 1).find_last_where(step => step is not :hold(_) | :soak(_, _))
 }
 
 // Where a step is in the edited schedule, if that has as many copies of it. The second of three
@@ -163,7 +186,7 @@ fn shared_start(one: [Step], other: [Step]) -> Size {
 // A step that has ended, numbered from 1, and where it left the setpoint.
 pub data Finished { number: Int, setpoint: Temperature }
 
-pub fn Schedule.advance_one_second(edit self) -> Finished? {
+pub fn Schedule.advance_one_second(edit self, load: Temperature) -> Finished? {
   claim @steps == old @steps
 
   // A step is reported in the second that it ends, and at no other time.
@@ -173,18 +196,19 @@ pub fn Schedule.advance_one_second(edit self) -> Finished? {
     none => @steps_done == old @steps_done
   }
 
-  // A ramp never passes its target or goes faster than its rate, and a hold or the end of the
-  // schedule leaves the setpoint where it is.
+  // A ramp never passes its target or goes faster than its rate, and a hold, a soak or the end of
+  // the schedule leaves the setpoint where it is.
   claim match @steps.get(old @steps_done) {
     some(:ramp(target, rate)) => is_between(@level, old @level, target * parts_per_degree)
       and -rate <= @level - old @level <= rate
     some(:jump(target)) => @level == target * parts_per_degree
-    some(:hold(_)) | none => @level == old @level
+    some(:hold(_) | :soak(_, _)) | none => @level == old @level
   }
 
   // A step ends in its last second, and the next one starts afresh. Until then, each second takes
-  // exactly one off the time that it has left.
+  // exactly one off the time that it has left. A second outside a soak's band changes nothing.
   claim match @steps.get(old @steps_done) {
+    some(:soak(_, band)) if not (old self).has_in_band(load, band) => self == old self
     some(step) => if (old self).seconds_left(step) == 1 {
       @steps_done == old @steps_done + 1 and @seconds_held == 0
     } else {
@@ -202,7 +226,13 @@ pub fn Schedule.advance_one_second(edit self) -> Finished? {
     }
   }
 
+  // A soak never ends before it has had its whole time within its band.
+  claim if @steps.get(old @steps_done) is some(:soak(seconds, band)) and result is not none {
+    (old self).has_in_band(load, band) and old @seconds_held + 1 >= seconds
+  }
+
   step = @steps.get(@steps_done) else return none
+  if step is :soak(_, band) and (load - @setpoint()).abs() > Celsius(band) { return none }
   is_done = match step {
     :ramp(target, rate) => {
       goal = target * parts_per_degree
@@ -213,10 +243,10 @@ pub fn Schedule.advance_one_second(edit self) -> Finished? {
       @level = target * parts_per_degree
       true
     }
-    :hold(seconds) => @seconds_held + 1 >= seconds
+    :hold(seconds) | :soak(seconds, _) => @seconds_held + 1 >= seconds
   }
 
-  @seconds_held = if step is :hold(_) and not is_done { @seconds_held + 1 } else { 0 }
+  @seconds_held = if step is :hold(_) | :soak(_, _) and not is_done { @seconds_held + 1 } else { 0 }
   if not is_done { return none }
   @steps_done += 1
   Finished { number: @steps_done, setpoint: @setpoint() }
@@ -252,13 +282,14 @@ spec fn Schedule.goes_on_from(self, before: Schedule, from: Int, to: Int) -> Boo
     and (every at in from..reached { @steps.get(at - from + to) == before.steps.get(at) })
     // The firing only goes back to a step that was changed or deleted.
     and (reached == before.steps_done or @steps.get(@steps_done) != before.steps.get(reached))
-    // The time held counts if the firing keeps its place at a hold, and otherwise it's forgotten.
-    and @seconds_held
-      == if reached == before.steps_done and @steps.get(@steps_done) is some(:hold(_)) {
-        before.seconds_held
-      } else {
-        0
-      }
+    // The time held counts if the firing keeps its place, and that goes from a hold to a hold, or
+    // from a soak to a soak with the same band. Otherwise it's forgotten.
+    and @seconds_held == match (before.steps.get(reached), @steps.get(@steps_done)) {
+      _ if reached != before.steps_done => 0
+      (some(:hold(_)), some(:hold(_))) => before.seconds_held
+      (some(:soak(_, was)), some(:soak(_, band))) if band == was => before.seconds_held
+      else => 0
+    }
 }
 
 // Whether two schedules are at the same setpoint, with the same left to do.
@@ -268,13 +299,18 @@ spec fn Schedule.has_same_future(self, other: Schedule) -> Bool {
     and @steps[@steps_done..] == other.steps[other.steps_done..]
 }
 
-// Schedules with the same future give the same setpoint a second later, and so at every second.
-pub fn futures_stay_the_same(take one: Schedule, take other: Schedule) -> ProofOnly<Bool> {
+// Schedules with the same future give the same setpoint a second later, and so at every second, as
+// long as their kilns are the same.
+pub fn futures_stay_the_same(
+  take one: Schedule,
+  take other: Schedule,
+  load: Temperature,
+) -> ProofOnly<Bool> {
   claim result
 
   spec were_same = one.has_same_future(other)
-  _ = one.advance_one_second()
-  _ = other.advance_one_second()
+  _ = one.advance_one_second(load)
+  _ = other.advance_one_second(load)
   proof_only(
     if were_same {
       one.has_same_future(other) and one.setpoint() == other.setpoint()
@@ -286,11 +322,15 @@ spec fn is_between(level: Int, one_end: Int, other_end: Int) -> Bool {
   one_end <= level <= other_end or other_end <= level <= one_end
 }
 
-// How long the step that's under way has still to run. Every step takes at least a second.
+spec fn Schedule.has_in_band(self, load: Temperature, band: Int) -> Bool {
+  -band * 1000 <= load.units - @setpoint().units <= band * 1000
+}
+
+// How many seconds that count the step under way still needs. Every step takes at least one.
 spec fn Schedule.seconds_left(self, step: Step) -> Int {
   match step {
     :ramp(target, rate) => max(1, (target * 3600 - @level).abs().ceil_div(rate))
     :jump(_) => 1
-    :hold(seconds) => max(1, seconds - @seconds_held)
+    :hold(seconds) | :soak(seconds, _) => max(1, seconds - @seconds_held)
   }
 }

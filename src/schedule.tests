@@ -5,8 +5,8 @@ fn started(steps: List<Step>) -> Schedule {
 }
 
 // Runs the schedule on, and returns its setpoint and step.
-fn Schedule.after(edit self, time: Duration) -> (Temperature, Int?) {
-  for _ in 0..time.seconds() { _ = @advance_one_second() }
+fn Schedule.after(edit self, time: Duration, load: Temperature = 20) -> (Temperature, Int?) {
+  for _ in 0..time.seconds() { _ = @advance_one_second(load) }
   (@setpoint(), @step_number())
 }
 
@@ -78,4 +78,29 @@ test "a hold that's deleted while it's under way doesn't shorten one that's adde
   schedule.replace_steps([:ramp(80, 60), :hold(600)])
   expect schedule.after(599s) == (80, 2)
   expect schedule.after(1s) == (80, none)
+}
+
+test "a soak counts the seconds within its band, edges included, and pauses outside it" {
+  (inside, outside): (Temperature, Temperature) = each((95, 94.999), (105, 105.001))
+  var schedule = started([:jump(100), :soak(60, 5)])
+  expect schedule.after(1h, outside) == (100, 2)
+  expect schedule.after(59s, inside) == (100, 2)
+  expect schedule.after(1h, outside) == (100, 2)
+  expect schedule.after(1s, inside) == (100, none)
+}
+
+test "a soak that's shortened to less than it has counted still ends in a second that counts" {
+  var schedule = started([:soak(600, 5)])
+  _ = schedule.after(5m)
+  schedule.replace_steps([:soak(60, 5)])
+  expect schedule.after(1h, load: 26) == (20, 1)
+  expect schedule.after(1s) == (20, none)
+}
+
+test "a soak keeps its time when a step above the last move is deleted" {
+  var schedule = started([:hold(1), :jump(22), :soak(600, 5)])
+  _ = schedule.after(302s)
+  schedule.replace_steps([:jump(22), :soak(600, 5)])
+  expect schedule.after(299s) == (22, 2)
+  expect schedule.after(1s) == (22, none)
 }

@@ -3,7 +3,9 @@ must only panic explicitly
 
 import time
 import ./control_text { Line }
-import ./schedule { Degrees, DegreesPerHour, Step }
+import ./schedule { Band, Degrees, DegreesPerHour, Step }
+
+const usual_band = 5
 
 pub fn parse(contents: [u8]) -> List<Step> {
   control_text.instructions(contents).map(line => parse_step(line))
@@ -18,9 +20,22 @@ fn parse_step(line: Line) -> Step {
     )
     ["jump", "to", target] => :jump(parse_degrees(target) else fail line.rejection(:bad_target))
     ["hold", ..] => :hold(parse_seconds(words[1..].join(" ")) else fail line.rejection(:bad_hold))
+    ["soak", ..] => parse_soak(line, words[1..])
     else => fail line.rejection(:unknown_step)
   }
 }
+
+fn parse_soak(line: Line, words: [Text]) -> Step {
+  time_end = words.find("within") else words.size
+  seconds = parse_seconds(words[..time_end].join(" ")) else fail line.rejection(:bad_hold)
+  match words[time_end..] {
+    [] => :soak(seconds, usual_band)
+    [_, band] => :soak(seconds, parse_band(band) else fail line.rejection(:bad_band))
+    else => fail line.rejection(:bad_band)
+  }
+}
+
+fn parse_band(word: Str) -> Band? { Band.of(try word.parse_digits(10)) }
 
 fn parse_degrees(word: Str) -> Degrees? { Degrees.of(try word.parse_digits(10)) }
 

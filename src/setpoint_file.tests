@@ -14,6 +14,14 @@ test "every ramp and hold reads back as it was written" (
     == [:ramp(target, rate), :hold(Int(minutes) * 60), :jump(target)]
 }
 
+test "every soak reads back as it was written, and its band is 5 unless it has one" (
+  minutes: u16,
+  band: Band,
+) {
+  expect parse("soak {minutes}m\nsoak {minutes} min within {band}\nSoak 1h30m Within 100")
+    == [:soak(Int(minutes) * 60, 5), :soak(Int(minutes) * 60, band), :soak(5400, 100)]
+}
+
 // Returns what's wrong with a step that follows a good one.
 fn problem_with(step: Str) -> control_text.Problem? {
   _ = parse("hold 1m\n{step}\n") catch rejection {
@@ -49,6 +57,18 @@ test problem_with {
   "hold 0.5s"                       => :bad_hold
   "hold -5m"                        => :bad_hold
   "hold 99999999999999999999h"      => :bad_hold
+  "hold 15m within 5"               => :bad_hold
+  "soak"                            => :bad_hold
+  "soak 15"                         => :bad_hold
+  "soak 15ms"                       => :bad_hold
+  "soak within 5"                   => :bad_hold
+  "soak 15m within"                 => :bad_band
+  "soak 15m within 0"               => :bad_band
+  "soak 15m within 101"             => :bad_band
+  "soak 15m within 2.5"             => :bad_band
+  "soak 15m within -2"              => :bad_band
+  "soak 15m within 2 5"             => :bad_band
+  "soak 15m within 2 within 3"      => :bad_band
 }
 
 type Letter = u8 where 'a' <= it <= 'z'
