@@ -39,6 +39,10 @@ pub table Cone | label: LogLine | degrees: Int {
   cone_10      | "10"           | 1285
 }
 
+pub fn Cone.from_label(word: Str) -> Cone? {
+  Cone.all.first_where(cone => cone.label.unquoted() == word)
+}
+
 pub fn Cone.is_reached(self, heatwork: Celsius) -> Bool { heatwork >= Celsius(@degrees) }
 
 pub fn hottest_reached(heatwork: Celsius) -> Cone? {

@@ -13,6 +13,7 @@ test "each cone is reached at exactly its temperature, and is the hottest until 
     degrees = Celsius.read(digits) else panic("it's a number")
     expect hottest_reached(degrees - 0.001)?.label.unquoted() == cooler
     expect hottest_reached(degrees)?.label.unquoted() == label
+    expect Cone.from_label(label) == hottest_reached(degrees)
     cooler = label
   }
 

@@ -159,8 +159,10 @@ pub fn Firing.tick(edit self) -> Report {
       and drawn == kiln.energy_drawn(old @controller.output, length)
   }
 
-  // Each of the schedule's seconds goes by that load too.
-  claim every Schedule.advance_one_second(_, load) returned _ { load == result.readings.load }
+  // Each of the schedule's seconds goes by that load too, and by the heatwork that it led to.
+  claim every Schedule.advance_one_second(_, load, heatwork) returned _ {
+    load == result.readings.load and heatwork == @ware.heatwork
+  }
 
   // The steps that ended are all reported, once each and in order.
   claim result.finished.size == @schedule.steps_done - old @schedule.steps_done
@@ -176,7 +178,9 @@ pub fn Firing.tick(edit self) -> Report {
     invariant second == 0
       or (last Schedule.advance_one_second(advanced) returned _ and advanced == @schedule)
 
-    if @schedule.advance_one_second(readings.load) is some(step) { finished.push(step) }
+    if @schedule.advance_one_second(readings.load, @ware.heatwork) is some(step) {
+      finished.push(step)
+    }
   }
 
   @elapsed += Duration.from_seconds(seconds)

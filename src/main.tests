@@ -252,3 +252,24 @@ test "a soak counts in manual mode, and can wait for ever" with scenarios {
   expect end_times(log) == "0:00:10 0:01:10 0:01:10"
   expect logged(log, "summary") == ["summary time=1:00:00 peak=20.0 kwh=0.00"]
 }
+
+test "a cone ramp waits at its temperature for a load that lags" with scenarios {
+  log = fire("ramp to 1100 at 315/h\nramp to cone 6 at 110/h\njump to 20", 8)
+  expect end_of(log, 2) == "time=5:15:00 setpoint=1222.0 load=1224.7"
+  expect logged(log, "summary") is [only] and only.ends_with(" heatwork=1227.2 cone=6")
+}
+
+test "a slow cone ramp ends short of its temperature" with scenarios {
+  log = fire("ramp to 900 at 200/h\nramp to cone 06 at 15/h\njump to 20", 10)
+  expect end_of(log, 2) == "time=8:59:20 setpoint=968.8 load=968.8"
+}
+
+test "new ware has to reach its cone, though the last ware got past it" with scenarios {
+  log = fire(example, 18, (12h, "ramp to cone 06 at 300/h\njump to 20"))
+  at = log.find("applied file=setpoint steps=2 step=1") else panic("the edit is applied")
+  expect log[at + 1] == example_summary
+  expect tick_at(log, "12:00:10").ends_with(" heatwork=656.1 cone=020")
+  expect end_of(log[at..], 1).starts_with("time=15:49:30 ")
+  expect logged(log, "summary")
+    == [example_summary, "summary time=6:00:00 peak=1002.2 kwh=14.27 heatwork=1004.2 cone=06"]
+}

@@ -1,6 +1,7 @@
 // A firing schedule, and the setpoint that it has reached.
 must not panic
 
+import ./cones { Cone }
 import ./units { Celsius, Temperature }
 
 // These are whole numbers, as on a real kiln's keypad.
@@ -12,6 +13,7 @@ pub type Band = Int where 1 <= it <= 100
 
 pub type Step =
   | ramp(target: Degrees, rate: DegreesPerHour)
+  | cone_ramp(cone: Cone, rate: DegreesPerHour)
   | jump(target: Degrees)
   | hold(seconds: Size)
   | soak(seconds: Size, band: Band)
@@ -139,14 +141,17 @@ fn counts_alike(step: Step?, edited: Step?) -> Bool {
   }
 }
 
-// A move is a ramp or a jump. The current one is under way, or else is the last that was finished.
+// A move is a jump, or either kind of ramp. The current one is under way, or else is the last that
+// was finished.
 fn Schedule.current_move(self) -> Size? {
   claim if result is some(move) {
-    move <= @steps_done and @steps.get(move) is some(:ramp(_, _) | :jump(_))
+    move <= @steps_done and @steps.get(move) is some(:ramp(_, _) | :cone_ramp(_, _) | :jump(_))
   }
 
   claim every at, step in @steps {
-    if at <= @steps_done and step is :ramp(_, _) | :jump(_) { result is some(move) and move >= at }
+    if at <= @steps_done and step is :ramp(_, _) | :cone_ramp(_, _) | :jump(_) {
+      result is some(move) and move >= at
+    }
   }
 
   @steps.first_items(@steps_done + 1).find_last_where(step => step is not :hold(_) | :soak(_, _))
@@ -186,7 +191,7 @@ fn shared_start(one: [Step], other: [Step]) -> Size {
 // A step that has ended, numbered from 1, and where it left the setpoint.
 pub data Finished { number: Int, setpoint: Temperature }
 
-pub fn Schedule.advance_one_second(edit self, load: Temperature) -> Finished? {
+pub fn Schedule.advance_one_second(edit self, load: Temperature, heatwork: Celsius) -> Finished? {
   claim @steps == old @steps
 
   // A step is reported in the second that it ends, and at no other time.
@@ -201,6 +206,8 @@ pub fn Schedule.advance_one_second(edit self, load: Temperature) -> Finished? {
   claim match @steps.get(old @steps_done) {
     some(:ramp(target, rate)) => is_between(@level, old @level, target * parts_per_degree)
       and -rate <= @level - old @level <= rate
+    some(:cone_ramp(cone, rate)) => is_between(@level, old @level, cone.degrees * parts_per_degree)
+      and -rate <= @level - old @level <= rate
     some(:jump(target)) => @level == target * parts_per_degree
     some(:hold(_) | :soak(_, _)) | none => @level == old @level
   }
@@ -209,10 +216,10 @@ pub fn Schedule.advance_one_second(edit self, load: Temperature) -> Finished? {
   // exactly one off the time that it has left. A second outside a soak's band changes nothing.
   claim match @steps.get(old @steps_done) {
     some(:soak(_, band)) if not (old self).has_in_band(load, band) => self == old self
-    some(step) => if (old self).seconds_left(step) == 1 {
-      @steps_done == old @steps_done + 1 and @seconds_held == 0
-    } else {
-      @steps_done == old @steps_done and @seconds_left(step) == (old self).seconds_left(step) - 1
+    some(step) => match (old self).seconds_left(step) {
+      some(1) => @steps_done == old @steps_done + 1 and @seconds_held == 0
+      some(left) => @steps_done == old @steps_done and @seconds_left(step) == left - 1
+      none => @seconds_held == 0
     }
     none => self == old self
   }
@@ -226,6 +233,13 @@ pub fn Schedule.advance_one_second(edit self, load: Temperature) -> Finished? {
     }
   }
 
+  // A cone ramp moves at its full rate until it's at the cone's temperature. It ends in its first
+  // second with the cone reached, and never before.
+  claim if @steps.get(old @steps_done) is some(:cone_ramp(cone, rate)) {
+    ((@level - old @level).abs() == rate or @level == cone.degrees * 3600)
+      and (result is not none) == (heatwork.units >= cone.degrees * 1000)
+  }
+
   // A soak never ends before it has had its whole time within its band.
   claim if @steps.get(old @steps_done) is some(:soak(seconds, band)) and result is not none {
     (old self).has_in_band(load, band) and old @seconds_held + 1 >= seconds
@@ -235,9 +249,12 @@ pub fn Schedule.advance_one_second(edit self, load: Temperature) -> Finished? {
   if step is :soak(_, band) and (load - @setpoint()).abs() > Celsius(band) { return none }
   is_done = match step {
     :ramp(target, rate) => {
-      goal = target * parts_per_degree
-      @level = if goal > @level { min(goal, @level + rate) } else { max(goal, @level - rate) }
-      @level == goal
+      @level = ramp_one_second(@level, target, rate)
+      @level == target * parts_per_degree
+    }
+    :cone_ramp(cone, rate) => {
+      @level = ramp_one_second(@level, cone.degrees, rate)
+      cone.is_reached(heatwork)
     }
     :jump(target) => {
       @level = target * parts_per_degree
@@ -250,6 +267,11 @@ pub fn Schedule.advance_one_second(edit self, load: Temperature) -> Finished? {
   if not is_done { return none }
   @steps_done += 1
   Finished { number: @steps_done, setpoint: @setpoint() }
+}
+
+fn ramp_one_second(level: Level, target: Degrees, rate: DegreesPerHour) -> Level {
+  goal = target * parts_per_degree
+  if goal > level { min(goal, level + rate) } else { max(goal, level - rate) }
 }
 
 spec fn copies(steps: [Step], step: Step) -> Int { steps.count(other => other == step) }
@@ -305,12 +327,13 @@ pub fn futures_stay_the_same(
   take one: Schedule,
   take other: Schedule,
   load: Temperature,
+  heatwork: Celsius,
 ) -> ProofOnly<Bool> {
   claim result
 
   spec were_same = one.has_same_future(other)
-  _ = one.advance_one_second(load)
-  _ = other.advance_one_second(load)
+  _ = one.advance_one_second(load, heatwork)
+  _ = other.advance_one_second(load, heatwork)
   proof_only(
     if were_same {
       one.has_same_future(other) and one.setpoint() == other.setpoint()
@@ -326,10 +349,12 @@ spec fn Schedule.has_in_band(self, load: Temperature, band: Int) -> Bool {
   -band * 1000 <= load.units - @setpoint().units <= band * 1000
 }
 
-// How many seconds that count the step under way still needs. Every step takes at least one.
-spec fn Schedule.seconds_left(self, step: Step) -> Int {
+// How many more seconds have to count for the step under way to end, unless it goes by a cone.
+// Every step takes at least one.
+spec fn Schedule.seconds_left(self, step: Step) -> Int? {
   match step {
     :ramp(target, rate) => max(1, (target * 3600 - @level).abs().ceil_div(rate))
+    :cone_ramp(_, _) => none
     :jump(_) => 1
     :hold(seconds) | :soak(seconds, _) => max(1, seconds - @seconds_held)
   }

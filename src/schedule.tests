@@ -5,8 +5,13 @@ fn started(steps: List<Step>) -> Schedule {
 }
 
 // Runs the schedule on, and returns its setpoint and step.
-fn Schedule.after(edit self, time: Duration, load: Temperature = 20) -> (Temperature, Int?) {
-  for _ in 0..time.seconds() { _ = @advance_one_second(load) }
+fn Schedule.after(
+  edit self,
+  time: Duration,
+  load: Temperature = 20,
+  heatwork: Celsius = 0,
+) -> (Temperature, Int?) {
+  for _ in 0..time.seconds() { _ = @advance_one_second(load, heatwork) }
   (@setpoint(), @step_number())
 }
 
@@ -103,4 +108,22 @@ test "a soak keeps its time when a step above the last move is deleted" {
   schedule.replace_steps([:jump(22), :soak(600, 5)])
   expect schedule.after(299s) == (22, 2)
   expect schedule.after(1s) == (22, none)
+}
+
+test "a cone ramp waits at its cone's temperature, from either side, until the cone is reached" {
+  var schedule = started([:jump(each(1100, 1300)), :cone_ramp(:cone_6, 60)])
+  expect schedule.after(5h, heatwork: 1221.999) == (1222, 2)
+  expect schedule.after(1s, heatwork: 1222) == (1222, none)
+}
+
+test "a cone ramp whose cone is already reached moves for one second" {
+  var schedule = started([:cone_ramp(:cone_06, 3600)])
+  expect schedule.after(1m, heatwork: 1000) == (21, none)
+}
+
+test "a cone ramp is a move, so an edit above it isn't run" {
+  var schedule = started([:jump(500), :cone_ramp(:cone_06, 60)])
+  _ = schedule.after(61s)
+  schedule.replace_steps([:jump(400), :soak(60, 5), :cone_ramp(:cone_06, 60)])
+  expect schedule.after(1m) == (502, 3)
 }

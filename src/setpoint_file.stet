@@ -2,6 +2,7 @@
 must only panic explicitly
 
 import time
+import ./cones { Cone }
 import ./control_text { Line }
 import ./schedule { Band, Degrees, DegreesPerHour, Step }
 
@@ -16,6 +17,10 @@ fn parse_step(line: Line) -> Step {
   match words {
     ["ramp", "to", target, "at", rate] => :ramp(
       parse_degrees(target) else fail line.rejection(:bad_target),
+      parse_rate(rate) else fail line.rejection(:bad_rate),
+    )
+    ["ramp", "to", "cone", cone, "at", rate] => :cone_ramp(
+      Cone.from_label(cone) else fail line.rejection(:unknown_cone),
       parse_rate(rate) else fail line.rejection(:bad_rate),
     )
     ["jump", "to", target] => :jump(parse_degrees(target) else fail line.rejection(:bad_target))

@@ -22,6 +22,11 @@ test "every soak reads back as it was written, and its band is 5 unless it has o
     == [:soak(Int(minutes) * 60, 5), :soak(Int(minutes) * 60, band), :soak(5400, 100)]
 }
 
+test "a cone's leading 0 counts" {
+  expect parse("Ramp to Cone 010 at 60/h\nramp to cone 10 at 1/h\nramp to cone 06 at 9999/h")
+    == [:cone_ramp(:cone_010, 60), :cone_ramp(:cone_10, 1), :cone_ramp(:cone_06, 9999)]
+}
+
 // Returns what's wrong with a step that follows a good one.
 fn problem_with(step: Str) -> control_text.Problem? {
   _ = parse("hold 1m\n{step}\n") catch rejection {
@@ -41,6 +46,13 @@ test problem_with {
   "ramp to 600 at 150/h hold 5m"    => :unknown_step
   "jump to 1 000"                   => :unknown_step
   "600"                             => :unknown_step
+  "ramp to cone 6"                  => :unknown_step
+  "jump to cone 6"                  => :unknown_step
+  "ramp to cone 11 at 60/h"         => :unknown_cone
+  "ramp to cone 006 at 60/h"        => :unknown_cone
+  "ramp to cone 023 at 60/h"        => :unknown_cone
+  "ramp to cone 0 at 60/h"          => :unknown_cone
+  "ramp to cone 6 at 0/h"           => :bad_rate
   "ramp to 6oo at 150/h"            => :bad_target
   "ramp to 1401 at 150/h"           => :bad_target
   "jump to -5"                      => :bad_target
