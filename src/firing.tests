@@ -215,6 +215,7 @@ table Early | text: Str {
   ramp      | "ramp to 40 at 1200/h"
   jump      | "jump to 60"
   hold      | "hold 45s"
+  soak      | "soak 45s within 100"
   deleted   | ""
 }
 
@@ -224,8 +225,10 @@ test "altering or deleting steps above the current move changes no later setpoin
   early: EarlySteps,
   ticks: Ticks,
 ) {
-  // The edit comes in the second copy of this move, or in one of the holds after it.
-  (move, rest) = ("ramp to 90 at 1800/h", "hold 3m\nhold 320s\njump to 20")
+  // The edit comes in the second copy of this move, or in one of the holds or soaks after it.
+  move = "ramp to 90 at 1800/h"
+  rest =
+    each("hold 3m\nhold 320s\njump to 20", "soak 3m within 40\nsoak 320s within 60\njump to 20")
   before = early.map(((step, _)) => step.text).join("\n")
   after = early.map(((step, edited)) => if step is :deleted { "" } else { edited.text }).join("\n")
 

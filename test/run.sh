@@ -150,6 +150,7 @@ await 'applied file=mode mode=manual power=60.00'
 
 kill -TERM "$kiln"
 expect_exit 143
+await 'info: summary'
 await 'info: stopped'
 
 # It stops when its log can't be written, whether the reader has gone or the disk is full.
@@ -162,6 +163,7 @@ expect_exit 1
 start
 mv control elsewhere
 expect_exit 1
+await 'info: summary'
 await 'kiln: "control": no such file or folder'
 
 # It also stops if its folder is swapped for another in a way that Linux doesn't report: by a link

@@ -5,6 +5,7 @@ set -eu
 "$PROGRAM" "$(dirname "$0")/../example" --speed 10000 --tick 30 --duration 11h 2> log
 [ "$(grep -c 'info: tick' log)" = 1320 ]
 grep -q 'mode=auto step=5 setpoint=1060.0 load=106' log
+grep -q 'info: summary time=11:00:00 .* cone=04$' log
 
 mkdir control
 yes 'ramp to 600 at 150/h' | head -n 200000 > control/setpoint
@@ -16,6 +17,15 @@ grep -q 'applied file=setpoint steps=200000 step=1' log
 { head -c 9999990 /dev/zero | tr '\0' '\n'; echo 'jump to 5'; } > control/setpoint
 "$PROGRAM" control --speed 10000 --duration 10s 2> log
 grep -q 'applied file=setpoint steps=1 step=1' log
+
+# So do these, which are all soaks and all cone ramps.
+yes 'soak 1s' | head -n 1250000 > control/setpoint
+"$PROGRAM" control --speed 10000 --duration 1m 2> log
+grep -q 'applied file=setpoint steps=1250000 step=1' log
+[ "$(grep -c 'info: finished' log)" = 60 ]
+yes 'ramp to cone 10 at 1/h' | head -n 434782 > control/setpoint
+"$PROGRAM" control --speed 10000 --duration 10s 2> log
+grep -q 'applied file=setpoint steps=434782 step=1' log
 
 # A firing finds its place again in 10 MB of copies of its move, with a step added above them.
 yes 'jump to 5' | head -n 999999 > control/setpoint
