@@ -37,8 +37,13 @@ Ctrl-C stops it. To see the whole of the example's bisque firing in a few second
 | `ramp to 600 at 150/h` | Moves up or down to 600 °C, at 150 °C an hour |
 | `hold 1h30m` | Stays where it is for that long |
 | `jump to 500` | Goes to 500 °C at once |
+| `ramp to cone 6 at 60/h` | Moves to that cone's temperature and waits there, but stops wherever it is once the cone is reached |
+| `soak 15m` | Stays where it is until the load has had that long within 5 °C of it. Leaving that band pauses the count, and `soak 0m` just waits for the load |
+| `soak 15m within 2` | The same, with a band of 2 °C either way |
 
-Temperatures are whole numbers from 0 to 1400, and rates from 1 to 9999.
+Temperatures are whole numbers from 0 to 1400, rates from 1 to 9999, and bands from 1 to 100.
+
+A cone ramp or a soak waits as long as it takes, in either mode. If the load never gets there, as with too little manual power, it waits for ever.
 
 A file that's still open for writing isn't applied until it's closed. If that, or being saved again and again, holds up a change for one real second, the next tick says so, once:
 
@@ -46,16 +51,45 @@ A file that's still open for writing isn't applied until it's closed. If that, o
 
 Linux can only tell whether a file is open if it's your own, on a local disk. With any other file, touching it or renaming it into place while it's half written applies that half. So does a pause of a second in a save from another machine. And if `touch -cm` follows a save in the same tick, the file looks unfinished until it's saved again.
 
+## Firing to a cone
+
+This is a glaze firing to cone 6:
+
+    ramp to 100 at 100/h
+    soak 15m               # dry the glaze
+    ramp to 1100 at 150/h
+    ramp to cone 6 at 60/h
+    jump to 20             # let it cool by itself
+
+Each step logs a line as it ends, and the firing logs a summary. With `auto` and `--duration 12h`, the last of those are:
+
+    info: finished step=4 time=9:45:10 setpoint=1222.0 load=1222.0
+    info: finished step=5 time=9:45:10 setpoint=20.0 load=1222.0
+    info: summary time=12:00:00 peak=1222.3 kwh=44.56 heatwork=1227.1 cone=6
+
+The summary has the firing's length, its hottest load, and the energy that the elements drew. Once a cone is reached, it and the tick lines end with the heatwork and the hottest cone reached.
+
+The *heatwork* is the temperature at which a steady 60/h ramp would have done as much to the ware. Each tick adds its seconds × 2^(load / 15) to a sum, and the heatwork is 15 × log₂(sum / 1298). It's an estimate, so check a real firing with real cones. Cooling adds a little after a cone ramp ends, which is 5 °C here. A cone is reached once the heatwork is at least its temperature, and `06` and `6` are different cones:
+
+    022=586 021=600 020=626 019=678 018=715 017=738 016=772 015=791
+    014=807 013=837 012=861 011=875 010=903 09=920 08=942 07=976
+    06=998 05=1031 04=1063 03=1086 02=1102 01=1119
+    1=1137 2=1142 3=1152 4=1162 5=1186 6=1222 7=1239 8=1249 9=1260 10=1285
+
+A firing lasts until the program stops, or until an edit sends an ended schedule back to step 1. After such an edit the ware is new, so the heatwork and the summary's figures start afresh. The kiln, the controller and the ticks' clock carry on.
+
 ## Editing a schedule
 
-No edit moves the setpoint by itself. Call a ramp or a jump a *move*. The current move is the one under way, or else the last one finished. The first of these rules that fits decides where the firing goes on from:
+No edit moves the setpoint by itself. Call a ramp, a cone ramp or a jump a *move*, and count a soak as a hold. The current move is the one under way, or else the last one finished. The first of these rules that fits decides where the firing goes on from:
 
 1. If no finished step has changed, the firing keeps its place.
 2. If the schedule has ended, and any step numbered before the current move differs, it starts again at step 1. Any other edit to an ended schedule goes by rule 4.
 3. If the current move is still in the file, unchanged, the firing stays with that move, whatever its number is now. Nothing that was changed, added or removed above it is run. Below it, the firing keeps its place and the time already held, or goes back to the first finished hold that changed. A move is still in the file if it occurs as many times as before, and the second of three stays the second.
 4. Otherwise the firing goes back to the first changed step. That's how you raise a hold's temperature, or replace everything with `jump to 20`.
 
-So changing both an early step and the current move in one save still goes back to the early step. To avoid that, save one change, wait for its `applied` line, and then save the other. That line gives the step's number in the new file.
+Time that's already counted carries over only from a hold to a hold, or from a soak to a soak with the same band.
+
+Changing both an early step and the current move in one save still goes back to the early step. To avoid that, save one change, wait for its `applied` line, and then save the other. That line gives the step's number in the new file.
 
 ## What's proved
 
@@ -72,9 +106,17 @@ These hold for any gains, temperatures and files.
 **The schedule**
 
 - A ramp moves at exactly its rate, never passes its target, and ends when it gets there. A hold lasts exactly its time, and a jump takes one second, which is the least for any step. The schedule runs for the whole of each tick, in either mode.
+- A cone ramp moves at exactly its rate to its cone's temperature, and never past it. It ends in its first second with the heatwork at that temperature or more, and never before.
+- A soak counts just the seconds when the load is within its band. It ends in the one that completes its time, and never before. Soaks and cone ramps go by the load and the heatwork of that tick.
+- Each step that ends is handed to the log once, in order, in that tick.
 - An edit never moves the setpoint by itself, and saving the same steps again changes nothing.
-- An edited schedule goes on from the step that the rules above give. If the firing keeps its place and that's still a hold, the time already held counts.
-- While a schedule runs, altering or deleting steps above its current move changes no later setpoint, unless that adds or removes a copy of that move. That it changes no later output is only tested.
+- An edited schedule goes on from the step that the rules above give. If the firing keeps its place, the time already counted carries over from a hold to a hold, or from a soak to a soak with the same band. Otherwise it's forgotten.
+- While a schedule runs, altering or deleting steps above its current move changes no later setpoint for the same loads and heatwork, unless that adds or removes a copy of that move. That it changes no later output, and so no later load, is only tested.
+
+**The ware**
+
+- Within a firing, no tick and no edit lowers the heatwork. That it follows its formula is only tested, and so are the cones' temperatures.
+- The ware starts afresh just when an edit sends an ended schedule back to step 1. The last ware's summary is then handed to the log, after that edit's `applied`.
 
 **The files**
 
@@ -89,6 +131,7 @@ These hold for any gains, temperatures and files.
 - Logging `waiting` after a second, once, and only for a file that has changed.
 - Stopping when the control folder is gone, or the log can't be written.
 - That the log shows each number which the controller worked out under the right name, and each rejection's line and reason.
+- The summary's figures, the cone that's logged, and that a summary is logged when the program stops.
 - The options, the signals, the pace of the ticks, and not catching up after a suspend. The pace is tested on a simulated clock.
 - That the default gains follow a bisque schedule to within 8 °C.
 - The thermal model. It's plausible for a studio kiln, but isn't fitted to a real one.

@@ -264,6 +264,15 @@ test "a slow cone ramp ends short of its temperature" with scenarios {
   expect end_of(log, 2) == "time=8:59:20 setpoint=968.8 load=968.8"
 }
 
+test "README.md's glaze firing reaches cone 6" with scenarios {
+  glaze =
+    "ramp to 100 at 100/h\nsoak 15m\nramp to 1100 at 150/h\nramp to cone 6 at 60/h\njump to 20"
+  log = fire(glaze, 12)
+  expect end_of(log, 4) == "time=9:45:10 setpoint=1222.0 load=1222.0"
+  expect logged(log, "summary")
+    == ["summary time=12:00:00 peak=1222.3 kwh=44.56 heatwork=1227.1 cone=6"]
+}
+
 test "new ware has to reach its cone, though the last ware got past it" with scenarios {
   log = fire(example, 18, (12h, "ramp to cone 06 at 300/h\njump to 20"))
   at = log.find("applied file=setpoint steps=2 step=1") else panic("the edit is applied")
