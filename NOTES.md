@@ -1,12 +1,12 @@
 # Notes
 
 ## Open questions
-- **Does a firing that loses its control folder get a summary?** The ticket puts the summary just before `stopped`, but that ending has an error in place of `stopped`. The firing is over all the same, so here the summary is logged just before the error.
+None.
 
 ## Rules that must always hold
 1. The power is never below zero or above full.
 2. The power never changes by more than my step in one tick, in either mode or between them.
-3. The integral term stays frozen while the power sits at a limit in the direction that it pushes.
+3. The integral term stays frozen while the power sits at a limit in the direction that it pushes. My cap is such a limit.
 4. When I switch from manual to automatic, the first automatic output equals the last manual one.
 5. A rejected file never changes the setpoint or the mode, and the log says why it was rejected.
 6. A file that I save is applied at the next tick, and is logged before the output that it causes. A file that I'm still writing isn't applied.
@@ -14,6 +14,8 @@
 8. No edit moves the setpoint by itself, and saving the same steps again changes nothing.
 9. A soak never ends before it has had its whole time within its band, and a cone ramp never ends before its cone is reached.
 10. Within a firing, the heatwork never falls, whatever I edit.
+11. The controller never turns the power up past my cap.
+12. Without a cap, every output is what it was before there were caps.
 
 ## Other rules
 - The kiln starts at 20 °C, in manual mode with the power off. It stays off until it has a valid mode file, and a first mode of `auto` counts as a switch from manual, so its first output is 0.
@@ -21,6 +23,9 @@
 - The integral term stays from 0 to 100%, and is also frozen while the step holds the output back. There's none in manual mode.
 - At the switch to automatic, the integral term starts at the least that keeps the output level. If nothing in its range does, it starts at 0 for a load that's too cold, and at the manual power for one that's too hot. So far from the setpoint, the output moves on by a step a tick from the second tick.
 - A drop in the setpoint doesn't clear the integral term, so a low target after a cooling can be overshot.
+- A cap that's below the power doesn't cut it at once, since rules 2 and 4 still hold. The power comes down by a step a tick, and after a switch from manual that starts at the second tick.
+- While the power is at the cap or still above it, the integral term is frozen for a load that's too cold. For one that's too hot, it falls as it would with no cap.
+- A cap doesn't limit the integral term, or change where it starts at a switch. So a term that's above the cap stays there until the load passes the setpoint, and that target can be overshot.
 - The schedule runs on in manual mode.
 - A step is under way from when the one before it ends. So a step that's added directly above a move under way is run, since no finished step has changed.
 - A schedule with no move yet, only holds and soaks, goes back to the first changed step that's finished.
@@ -33,7 +38,7 @@
 - A new firing's peak starts at the load's temperature then. The `time` of a `finished`, `tick` or `stopped` line still counts from the program's start.
 - One wrong line rejects the whole file. So does being empty, over 10 MB, missing, unreadable, a symbolic link or anything else but a regular file.
 - A hold or a soak has to be whole seconds, and can't be written in a smaller unit.
-- Lines may end in LF, CR LF or CR. Words may be in either case, `automatic` means `auto`, and a power may have two decimals and a `%`.
+- Lines may end in LF, CR LF or CR. Words may be in either case, `automatic` means `auto`, and a power or a cap may have two decimals and a `%`.
 - A save counts once no program has the file open for writing. A file that's being saved again just as a tick reads it waits for the next tick.
 - Of several saves in one tick, only the last counts, even if it's a typo.
 - When a changed file has been held up for one real second, the next tick logs `warn: waiting`, unless it can apply or reject the file. The second counts from the save, so with slow ticks, a finished save that another program opens just before the tick is logged too. It's logged once, until the file is next applied or rejected. A file counts as changed once a tick finds that its bytes aren't those that were last applied or rejected, so touching an open file, or saving the same text to it, logs nothing.
@@ -42,4 +47,5 @@
 - At the start, and if Linux drops file events, both files count as saved. After many thousands of other changes in the folder during a suspend, a save can be a tick late, or be logged twice.
 - Ticks come at most about 1,000 times a second, whatever the speed. Time that's lost to that, or to a suspend, isn't made up.
 - `--duration` is rounded up to a whole tick, and ends the program with 0. A wrong option ends it with 2, and a control folder that's missing with 1. So does one that its path no longer leads to, as when it's removed, moved or swapped for another.
+- A firing that loses its control folder logs its summary just before the error, and no `stopped` line.
 - If the log can't be written, the program ends: with 141 for a closed pipe, and otherwise with 1.
