@@ -109,12 +109,14 @@ pub fn Firing.apply(edit self, file: ControlFile, contents: [u8]) -> Ware? {
 pub fn Firing.tick(edit self) -> Report {
   claim result.output == @controller.output and result.integral == @controller.integral
   claim result.readings == @kiln.readings() and result.setpoint == @schedule.setpoint()
-  claim @mode == old @mode and (result.integral is not none) == (@mode is :automatic)
+  claim @mode == old @mode and (result.integral is not none) == (@mode is :automatic(_))
 
   // The controller's rules hold of the numbers that are reported.
-  claim if @mode is :automatic and old @controller.integral is none {
+  claim if @mode is :automatic(_) and old @controller.integral is none {
     result.output == old @controller.output
   }
+
+  claim if @mode is :automatic(some(cap)) { result.output <= max(cap, old @controller.output) }
 
   claim if old @controller.integral is some(before) and result.integral is some(after) {
     if (result.output == 100 and result.readings.load < result.setpoint)

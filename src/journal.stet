@@ -127,7 +127,7 @@ fn file_name(file: ControlFile) -> LogLine {
 fn mode_name(mode: Mode) -> LogLine {
   match mode {
     :manual(_) => "manual"
-    :automatic => "auto"
+    :automatic(_) => "auto"
   }
 }
 

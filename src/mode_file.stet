@@ -14,7 +14,7 @@ pub fn parse(contents: [u8]) -> Mode {
 
 fn parse_line(line: Line) -> Mode {
   match line.words() {
-    ["auto"] | ["automatic"] => :automatic
+    ["auto"] | ["automatic"] => :automatic(none)
     ["manual", power] => :manual(parse_power(power) else fail line.rejection(:bad_power))
     else => fail line.rejection(:unknown_mode)
   }

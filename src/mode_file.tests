@@ -1,8 +1,8 @@
 import ./control_text { Rejection }
 
 test parse {
-  "auto\n"                  => :automatic
-  "Automatic"               => :automatic
+  "auto\n"                  => :automatic(none)
+  "Automatic"               => :automatic(none)
   "manual 0"                => :manual(0)
   "manual 100"              => :manual(100)
   "# auto\nMANUAL 37.25%\n" => :manual(37.25)

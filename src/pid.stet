@@ -3,7 +3,8 @@ must not panic
 
 import ./units { Celsius, Percent, Power, Temperature, TickSeconds }
 
-pub type Mode = manual(Power) | automatic
+// A cap is the most power that the controller may aim for.
+pub type Mode = manual(Power) | automatic(cap: Power?)
 
 pub type Factor = Decimal(3)
 pub type Gain = Factor where 0 <= it <= 1000
@@ -46,16 +47,27 @@ pub fn Controller.new(tuning: Tuning, measured: Temperature) -> Controller {
 
 // Works out the output for one tick.
 pub fn Controller.update(edit self, mode: Mode, setpoint: Temperature, measured: Temperature) {
-  claim (@integral is not none) == (mode is :automatic)
+  claim (@integral is not none) == (mode is :automatic(_))
 
-  // The switch to automatic is bumpless.
-  claim if mode is :automatic and old @integral is none { @output == old @output }
+  // The switch to automatic is bumpless, even to a cap that's below the power.
+  claim if mode is :automatic(_) and old @integral is none { @output == old @output }
+
+  // The power is never turned up past a cap. If it's above one already, it comes down as fast as
+  // the step allows, except at the switch.
+  claim if mode is :automatic(some(cap)) and @output > cap {
+    @output == (if old @integral is none { old @output } else { old @output - @tuning.max_step })
+  }
 
   // The integral term is frozen while the output is at the limit that it pushes toward.
   claim if old @integral is some(before) and @integral is some(after) {
     if (@output == 100 and measured < setpoint) or (@output == 0 and measured > setpoint) {
       after == before
     }
+  }
+
+  // A cap is a limit too, so nothing winds up while the load falls behind.
+  claim if mode is :automatic(some(cap)) and @output >= cap and measured < setpoint {
+    old @integral is none or @integral == old @integral
   }
 
   // It never grows while the kiln is too hot, or shrinks while it's too cold.
@@ -92,8 +104,8 @@ pub fn Controller.update(edit self, mode: Mode, setpoint: Temperature, measured:
   }
 
   // After that, the output is as near to the sum of the three terms as the limits and step allow.
-  claim if old @integral is some(before) and mode is :automatic {
-    in_range = nearest((old self).demand(before, setpoint, measured), 0, full_output)
+  claim if old @integral is some(before) and mode is :automatic(_) {
+    in_range = nearest((old self).demand(before, setpoint, measured), 0, top_output(mode))
     (last, step) = (old @output.units, @tuning.max_step.units)
     @output.units == nearest(in_range, last - step, last + step)
   }
@@ -102,7 +114,7 @@ pub fn Controller.update(edit self, mode: Mode, setpoint: Temperature, measured:
   // nothing holds the output back, the term adds up the error.
   claim if old @integral is some(before) and @integral is some(after) {
     wanted = (old self).demand(before, setpoint, measured)
-    if measured < setpoint and (@output.units < wanted or @output == 100) {
+    if measured < setpoint and (@output.units < wanted or @output.units >= top_output(mode)) {
       after == before
     } else if measured > setpoint and (@output.units > wanted or @output == 0) {
       after == before
@@ -122,11 +134,12 @@ pub fn Controller.update(edit self, mode: Mode, setpoint: Temperature, measured:
       @integral = none
     }
     // The output stays as it is, and the integral term starts with what the other two leave of it.
-    (:automatic, none) => @integral = starting_integral(@output, as_term(@output) - feedback)
-    (:automatic, some(integral)) => {
+    (:automatic(_), none) => @integral = starting_integral(@output, as_term(@output) - feedback)
+    (:automatic(cap), some(integral)) => {
+      ceiling = cap else 100
       demand = as_percent(feedback + integral)
-      @output = step_toward(@output, demand.clamp(0, 100), @tuning.max_step)
-      if not is_held_back(@output, demand, error) {
+      @output = step_toward(@output, demand.clamp(0, ceiling), @tuning.max_step)
+      if not is_held_back(@output, demand, ceiling, error) {
         @integral = limit_integral(integral + @tuning.integral_change(error))
       }
     }
@@ -137,9 +150,10 @@ fn step_toward(output: Power, target: Power, max_step: MaxStep) -> Power {
   if target > output { min(target, output + max_step) } else { max(target, output - max_step) }
 }
 
-// Whether a limit or the step keeps the output from going the way that the error pushes it.
-fn is_held_back(output: Power, demand: Percent, error: Celsius) -> Bool {
-  if error > 0 { output == 100 or output < demand } else { output == 0 or output > demand }
+// Whether a limit or the step keeps the output from going the way that the error pushes it. The
+// output is above the ceiling while it steps down to a new cap.
+fn is_held_back(output: Power, demand: Percent, ceiling: Power, error: Celsius) -> Bool {
+  if error > 0 { output >= ceiling or output < demand } else { output == 0 or output > demand }
 }
 
 // It's no use raising the integral term for an output that's off, or that will fall anyway. It
@@ -189,6 +203,11 @@ spec fn Controller.demand(
   measured: Temperature,
 ) -> Int {
   (@feedback(setpoint, measured) + integral.units) / 10_000
+}
+
+// The upper limit on the output, which is full power unless there's a cap.
+spec fn top_output(mode: Mode) -> Int {
+  if mode is :automatic(some(cap)) { cap.units } else { full_output }
 }
 
 spec fn nearest(value: Int, low: Int, high: Int) -> Int {
