@@ -7,6 +7,8 @@ pub table Problem | message: Str {
   unknown_mode    | "expected 'auto', or a power as in 'manual 40'"
   second_mode     | "the mode was already given"
   bad_power       | "the power has to be from 0 to 100, with at most two decimals"
+  bad_cap         | "the cap has to be one number from 0 to 100, with at most two decimals"
+  manual_cap      | "only 'auto' can have a cap, as in 'auto up to 60'"
   unknown_step    | "expected a step such as 'ramp to 600 at 150/h', 'hold 30m' or 'jump to 500'"
   bad_target      | "the temperature has to be a whole number from 0 to 1400"
   unknown_cone    | "the cone has to be from 022 to 01, or from 1 to 10"

@@ -33,6 +33,15 @@ test "hours at full power wind nothing up, so the load doesn't overshoot" {
   expect firing.tick().excess().abs() < 0.1
 }
 
+test "hours at a cap wind nothing up either" {
+  var firing = automatic("jump to 800")
+  _ = firing.apply(:mode, "auto up to 60")
+  reports = firing.run_for(8h)
+  expect reports.count(report => report.output == 60) > 4 * 360
+  expect reports.all(report => report.output <= 60 and report.excess() < 1)
+  expect firing.tick().excess().abs() < 0.1
+}
+
 test "the default gains settle at any tick" {
   var firing = automatic("jump to 600", Tuning { ..pid.default_tuning, tick: each(1, 10, 60) })
   _ = firing.run_for(5h)
@@ -70,7 +79,14 @@ test "a typo in the last line keeps the whole of the old schedule" {
 }
 
 type Ticks = Int where 1 <= it <= 50
-type Action = manual(Power) | auto | jump(schedule.Degrees) | typo(ControlFile) | wait(Ticks)
+
+type Action =
+  | manual(Power)
+  | auto
+  | auto_up_to(Power)
+  | jump(schedule.Degrees)
+  | typo(ControlFile)
+  | wait(Ticks)
 
 test "the rules hold for any tuning, whatever the operator does" (
   tuning: Tuning,
@@ -79,10 +95,15 @@ test "the rules hold for any tuning, whatever the operator does" (
   // The twin gets the same files, apart from those with typos.
   var firing = Firing.new(tuning), twin = Firing.new(tuning), last = firing.tick()
   _ = twin.tick()
+  var limit: Power = 100
   for action in actions {
+    if action is :manual(_) | :auto { limit = 100 }
+    if action is :auto_up_to(cap) { limit = cap }
+
     save: (ControlFile, Text)? = match action {
       :manual(power) => (:mode, "manual {power}")
       :auto => (:mode, "auto")
+      :auto_up_to(cap) => (:mode, "auto up to {cap}")
       :jump(target) => (:setpoint, "jump to {target}")
       :typo(_) | :wait(_) => none
     }
@@ -100,18 +121,19 @@ test "the rules hold for any tuning, whatever the operator does" (
     for _ in 0..ticks {
       report = firing.tick()
       expect report == twin.tick()
-      expect_rules(last, report, tuning.max_step)
+      expect_rules(last, report, tuning.max_step, limit)
       last = report
     }
   }
 }
 
-fn expect_rules(last: Report, report: Report, max_step: pid.MaxStep) {
+fn expect_rules(last: Report, report: Report, max_step: pid.MaxStep, limit: Power) {
   expect (report.output - last.output).abs() <= max_step
+  expect report.output <= max(limit, last.output)
   if report.integral is none { return }
   if last.integral is none {
     expect report.output == last.output
-  } else if report.output == (if report.excess() < 0 { 100 } else { 0 }) {
+  } else if (if report.excess() < 0 { report.output >= limit } else { report.output == 0 }) {
     expect report.integral == last.integral
   }
 }

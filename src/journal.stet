@@ -51,6 +51,7 @@ pub fn applied(file: ControlFile, firing: Firing) {
     :mode => {
       fields.push(("mode", mode_name(firing.mode)))
       if firing.mode is :manual(power) { fields.push(("power", "{power}")) }
+      if firing.mode is :automatic(some(cap)) { fields.push(("cap", "{cap}")) }
     }
   }
 

@@ -57,6 +57,21 @@ test "an applied schedule is logged with its size, and the step that the firing 
   ]
 }
 
+test "an applied mode is logged with its cap, just if the file gave one" {
+  var firing = Firing.new(pid.default_tuning)
+  for mode in ["auto up to 60", "auto", "auto up to 100", "manual 40"] {
+    _ = firing.apply(:mode, mode)
+    applied(:mode, firing)
+  }
+
+  expect Log.lines == [
+    "info: applied file=mode mode=auto cap=60.00",
+    "info: applied file=mode mode=auto",
+    "info: applied file=mode mode=auto cap=100.00",
+    "info: applied file=mode mode=manual power=40.00",
+  ]
+}
+
 test "a rejection is logged with its line's number and text" {
   line = control_text.Line { number: 137, text: "Hold 30" }
   rejected(:setpoint, line.rejection(:bad_hold))

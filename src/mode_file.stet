@@ -1,4 +1,5 @@
-// The mode file has one instruction: `auto`, or `manual` and a power in percent.
+// The mode file has one instruction: `auto`, `auto up to` a cap, or `manual` and a power. Both
+// numbers are in percent.
 must only panic explicitly
 
 import ./control_text { Line }
@@ -15,7 +16,12 @@ pub fn parse(contents: [u8]) -> Mode {
 fn parse_line(line: Line) -> Mode {
   match line.words() {
     ["auto"] | ["automatic"] => :automatic(none)
+    ["auto" | "automatic", "up", "to", cap] => {
+      :automatic(some(parse_power(cap) else fail line.rejection(:bad_cap)))
+    }
+    ["auto" | "automatic", "up", "to", ..] => fail line.rejection(:bad_cap)
     ["manual", power] => :manual(parse_power(power) else fail line.rejection(:bad_power))
+    ["manual", _, "up", "to", ..] => fail line.rejection(:manual_cap)
     else => fail line.rejection(:unknown_mode)
   }
 }

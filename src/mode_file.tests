@@ -3,6 +3,9 @@ import ./control_text { Rejection }
 test parse {
   "auto\n"                  => :automatic(none)
   "Automatic"               => :automatic(none)
+  "auto up to 0"            => :automatic(0)
+  "auto up to 100"          => :automatic(100)
+  "Automatic Up To 12.5%"   => :automatic(12.5)
   "manual 0"                => :manual(0)
   "manual 100"              => :manual(100)
   "# auto\nMANUAL 37.25%\n" => :manual(37.25)
@@ -10,6 +13,7 @@ test parse {
 
 test "every power reads back as it was written" (power: Power) {
   expect parse("manual {power}") == :manual(power)
+  expect parse("auto up to {power}") == :automatic(power)
 }
 
 test "a misspelled or incomplete mode is rejected" {
@@ -22,6 +26,23 @@ test "a misspelled or incomplete mode is rejected" {
 test "a power that's mistyped or out of range is rejected" {
   power = each("100.01", "-1", "4o", "1e1", "4,5", "1.234", "%", ".", "40%%", "9".repeat(30))
   expect parse("manual {power}") fails Rejection { problem: :bad_power, .. }
+  expect parse("auto up to {power}") fails Rejection { problem: :bad_cap, .. }
+}
+
+test "a cap that's missing, doubled or out of place is rejected" {
+  (text, problem): (Str, control_text.Problem) = each(
+    ("auto up to", :bad_cap),
+    ("auto up to # 60", :bad_cap),
+    ("auto up to 60 70", :bad_cap),
+    ("auto up to 60 %", :bad_cap),
+    ("auto up 60", :unknown_mode),
+    ("up to 60", :unknown_mode),
+    ("manual 40 up to 60", :manual_cap),
+    ("manual 40 up to", :manual_cap),
+  )
+
+  line = Line { number: 2, text: text.cut('#').0.trim() }
+  expect parse("\n{text}") fails Rejection(rejection) and rejection == line.rejection(problem)
 }
 
 test "a file with two modes is rejected at the second" {
