@@ -1,6 +1,7 @@
 // These tests run the real main on a simulated machine.
 import unix
 import server/scenarios { CommandResult, run_command, start_command, wait, write_file }
+import ./units
 
 fn with_files(setpoint: [u8], mode: Str, scene: fn()) {
   files: [(Str, [u8])] = [("control/setpoint", setpoint), ("control/mode", mode)]
@@ -127,13 +128,14 @@ fn fire(
   hours: Int,
   edit_made: (Duration, Str)? = none,
   mode: Str = "auto",
+  edited_file: Str = "setpoint",
 ) -> List<Text> {
   var log = ""
   with_files(steps, mode, () => {
     kiln = start_command("control --speed 10 --duration {hours}h")
     if edit_made is some((time, edited)) {
       wait((time + 5s) / 10, jumps: time.seconds())  // With too few jumps, it would miss ticks.
-      write_file("control/setpoint", edited)
+      write_file("control/{edited_file}", edited)
     }
 
     expect kiln.wait_for_exit(1h * hours) == 0
@@ -281,4 +283,96 @@ test "new ware has to reach its cone, though the last ware got past it" with sce
   expect end_of(log[at..], 1).starts_with("time=15:49:30 ")
   expect logged(log, "summary")
     == [example_summary, "summary time=6:00:00 peak=1002.2 kwh=14.27 heatwork=1004.2 cone=06"]
+}
+
+// The output on each tick line.
+fn outputs(log: [Text]) -> List<Text> {
+  logged(log, "tick")
+    .filter_map(line => line.cut_text(" output=").1.map(rest => copy rest.cut(' ').0))
+}
+
+// The outputs of a firing that starts in automatic mode, and rises by the step to `cap`.
+fn rise_to(cap: units.Power, ticks: Int) -> List<Text> {
+  List.filled_by(ticks, tick => "{min(units.Percent(5 * tick), cap)}")
+}
+
+const summary_at_40 = "summary time=2:00:00 peak=305.2 kwh=5.56"
+
+test "the power rises to the cap and stays there, and the load falls behind" with scenarios {
+  log = fire("jump to 1000", 2, mode: "auto up to 40")
+  expect log.has("applied file=mode mode=auto cap=40.00")
+  expect outputs(log) == rise_to(40, 720) and logged(log, "summary") == [summary_at_40]
+  expect tick_at(log, "0:01:30").starts_with("tick time=0:01:30 mode=auto step=none ")
+  expect tick_at(log, "0:01:30").ends_with(" output=40.00 integral=0.00")
+}
+
+test "a cap can be between two steps, or be zero" with scenarios {
+  log = fire("jump to 1000", 1, mode: "Automatic Up To 12.5%")
+  expect log.has("applied file=mode mode=auto cap=12.50") and outputs(log) == rise_to(12.5, 360)
+  expect logged(log, "summary") == ["summary time=1:00:00 peak=70.5 kwh=0.87"]
+  expect outputs(fire("jump to 1000", 1, mode: "auto up to 0")) == rise_to(0, 360)
+}
+
+// Saves a mode just after the tick at 0:30:00, in a firing that's been held to 40%.
+fn capped_then(mode: Str) -> List<Text> {
+  fire("jump to 1000", 2, (30m, mode), mode: "auto up to 40", edited_file: "mode")
+}
+
+test "a cap lasts until the mode is next applied, and the power goes on from it" with scenarios {
+  (mode, applied, power, load): (Str, Str, units.Power, Str) = each(
+    ("auto up to 45", "mode=auto cap=45.00", 45, "190.2"),
+    ("auto", "mode=auto", 100, "302.9"),
+    ("manual 70", "mode=manual power=70.00", 70, "242.5"),
+  )
+
+  log = capped_then(mode)
+  expect logged(log, "applied file=mode").last() == "applied file=mode {applied}"
+  expect outputs(log)[..180] == rise_to(40, 180)
+  expect outputs(log)[180..360] == rise_to(power, 189)[9..]  // These start at 45%.
+  expect tick_at(log, "1:00:00").contains(" load={load} ")
+}
+
+test "a cap that's lowered in mid-firing is reached a step at a time" with scenarios {
+  expect outputs(capped_then("auto up to 27"))[179..184]
+    == ["40.00", "35.00", "30.00", "27.00", "27.00"]
+}
+
+test "a wrong cap is rejected with its line, and the old cap stays" with scenarios {
+  bad_cap = "the cap has to be one number from 0 to 100, with at most two decimals"
+  (mode, reason): (Str, Str) = each(
+    ("auto up to", bad_cap),
+    ("auto up to 101", bad_cap),
+    ("auto up to -1", bad_cap),
+    ("auto up to 60.125", bad_cap),
+    ("auto up to 6o", bad_cap),
+    ("auto up to 60 70", bad_cap),
+    ("auto 60", "expected 'auto', or a power as in 'manual 40'"),
+    ("manual 40 up to 60", "only 'auto' can have a cap, as in 'auto up to 60'"),
+  )
+
+  log = capped_then(mode)
+  expect logged(log, "warn:")
+    == ["warn: rejected file=mode line=1 text=\"{mode}\" reason=\"{reason}\""]
+  expect outputs(log) == rise_to(40, 720) and logged(log, "summary") == [summary_at_40]
+}
+
+test "a cone ramp takes longer under a cap, and never ends if that's too low" with scenarios {
+  steps = "ramp to cone 6 at 9999/h"
+  expect end_of(fire(steps, 9, mode: "auto up to 80"), 1)
+    == "time=8:35:20 setpoint=1222.0 load=1207.8"
+
+  log = fire(steps, 12, mode: "auto up to 50")
+  expect logged(log, "finished").is_empty()
+  expect logged(log, "summary")
+    == ["summary time=12:00:00 peak=876.8 kwh=41.94 heatwork=908.7 cone=010"]
+}
+
+test "a cap that's never reached changes no tick" with scenarios {
+  uncapped = fire(example, 12)
+  expect outputs(uncapped).filter_map(output => units.Percent.read(output)).max() == 96.71
+  for cap in [97, 100] {
+    log = fire(example, 12, mode: "auto up to {cap}")
+    expect log.has("applied file=mode mode=auto cap={cap}.00")
+    expect logged(log, "tick") == logged(uncapped, "tick")
+  }
 }
