@@ -41,6 +41,17 @@ wait "$kiln" || [ $? = 143 ]
 ticks=$(sed '/steps=1000000/q' log | grep -c 'info: tick')
 grep -q "applied file=setpoint steps=1000000 step=$((ticks * 10 + 2))\$" log
 
+# The largest mode file has a cap after 10 MB of blank lines, or is one line of five million caps.
+echo 'jump to 1000' > control/setpoint
+{ head -c 9999986 /dev/zero | tr '\0' '\n'; echo 'auto up to 40'; } > control/mode
+"$PROGRAM" control --speed 10000 --duration 2h 2> log
+grep -q 'applied file=mode mode=auto cap=40.00$' log
+grep -q 'info: summary time=2:00:00 peak=305.2 kwh=5.56$' log
+{ printf 'auto up to'; yes ' 6' | head -n 4999995 | tr -d '\n'; } > control/mode
+"$PROGRAM" control --speed 10000 --duration 10s 2> log
+grep -q 'rejected file=mode line=1 .*reason="the cap has to be one number' log
+echo 'manual 50' > control/mode
+
 # A file that's larger than memory is rejected like any other. This one takes no room on the disk.
 truncate -s 200G control/setpoint
 "$PROGRAM" control --speed 10000 --duration 10s 2> log
