@@ -28,7 +28,19 @@ Ctrl-C stops it. To see the whole of the example's bisque firing in a few second
 
 ## The files
 
-`mode` has one line, which is `auto`, or `manual` and a power from 0 to 100.
+`mode` has one line, in one of these forms. A power or a cap is a percentage from 0 to 100.
+
+| Mode | What the power does |
+|-|-|
+| `manual 40` | Goes to 40% and stays there |
+| `auto` | Makes the load follow the setpoint |
+| `auto up to 60` | The same, but is never turned up past 60%. If it takes more, the load falls behind, and the schedule runs on as usual |
+
+Use a cap to see whether a schedule still reaches its cone on weak elements or a shared supply. You can add, change or remove one in mid-firing, and that doesn't restart the controller. It lasts until the mode file is next applied, and the log shows it then:
+
+    info: applied file=mode mode=auto cap=60.00
+
+If the power is already above a new cap, it comes down by `--max-step` each tick. After a switch from manual, the first automatic output still equals the last manual one, even if that's above the cap.
 
 `setpoint` has one step on each line. The setpoint starts at 20 °C, and stays where the last step leaves it. In both files, `#` begins a comment.
 
@@ -43,7 +55,7 @@ Ctrl-C stops it. To see the whole of the example's bisque firing in a few second
 
 Temperatures are whole numbers from 0 to 1400, rates from 1 to 9999, and bands from 1 to 100.
 
-A cone ramp or a soak waits as long as it takes, in either mode. If the load never gets there, as with too little manual power, it waits for ever.
+A cone ramp or a soak waits as long as it takes, in either mode. If the load never gets there, it waits for ever. Too low a cap can cause that, and so can too little manual power.
 
 A file that's still open for writing isn't applied until it's closed. If that, or being saved again and again, holds up a change for one real second, the next tick says so, once:
 
@@ -98,9 +110,10 @@ These hold for any gains, temperatures and files.
 **The controller**
 
 - The power stays from 0 to 100%, and never changes by more than the step in one tick.
-- In automatic mode, the integral term is frozen while the power is full and the load is too cold, or the power is off and the load is too hot. It's also frozen while the step holds the output back from going the way that the error pushes it. At other times it adds up the error, within 0 to 100%.
+- The power is never turned up past a cap. If it's above one already, it comes down by the whole step each tick, apart from the first tick after a switch from manual.
+- In automatic mode, the integral term is frozen while the power is full, or at or above the cap, and the load is too cold, or while the power is off and the load is too hot. It's also frozen while the step holds the output back from going the way that the error pushes it. At other times it adds up the error, within 0 to 100%.
 - On a switch from manual to automatic, the first automatic output equals the last manual one. The integral term only starts above that power if it takes that much to keep the elements on as they are.
-- After that, the output is as near to the sum of the three terms as the limits and the step allow. The terms use the setpoint and the load's temperature at that tick, and the derivative term counts one tick's warming, even at a switch.
+- After that, the output is as near to the sum of the three terms as the limits and the step allow. A cap only takes the place of 100% as the upper limit, and adding, changing or removing one doesn't restart the controller. The terms use the setpoint and the load's temperature at that tick, and the derivative term counts one tick's warming, even at a switch.
 - A manual power is reached as fast as the step allows.
 
 **The schedule**
