@@ -110,8 +110,8 @@ These hold for any gains, temperatures and files.
 **The controller**
 
 - The power stays from 0 to 100%, and never changes by more than the step in one tick.
-- The power is never turned up past a cap. If it's above one already, it comes down by the whole step each tick, apart from the first tick after a switch from manual.
-- In automatic mode, the integral term is frozen while the power is full, or at or above the cap, and the load is too cold, or while the power is off and the load is too hot. It's also frozen while the step holds the output back from going the way that the error pushes it. At other times it adds up the error, within 0 to 100%.
+- The power is never turned up past a cap. If it's above one already, it comes down to it as fast as the step allows, apart from in the first tick after a switch from manual.
+- In automatic mode, the integral term is frozen while the load is too cold and the power is full or at least the cap, and while the load is too hot and the power is off. It's also frozen while the step holds the output back from the sum of the three terms, if that's the way that the error pushes it. At other times it adds up the error, within 0 to 100%.
 - On a switch from manual to automatic, the first automatic output equals the last manual one. The integral term only starts above that power if it takes that much to keep the elements on as they are.
 - After that, the output is as near to the sum of the three terms as the limits and the step allow. A cap only takes the place of 100% as the upper limit, and adding, changing or removing one doesn't restart the controller. The terms use the setpoint and the load's temperature at that tick, and the derivative term counts one tick's warming, even at a switch.
 - A manual power is reached as fast as the step allows.
