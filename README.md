@@ -105,23 +105,29 @@ Changing both an early step and the current move in one save still goes back to 
 
 ## What's proved
 
-These hold for any gains, temperatures and files.
+These hold for any gains, temperatures, modes and schedules. Two jobs are only tested, and all of the rules rely on them:
+
+- Getting your mode, cap and steps from the files: finding each save, reading the right text, and working out whether it's valid and what it means.
+- Writing the log's lines. Where a rule says that something is logged, it's proved to reach the code that writes them.
 
 **The controller**
 
-- The power stays from 0 to 100%, and never changes by more than the step in one tick.
+- The power stays from 0 to 100%, and never changes in one tick by more than the step that `--max-step` sets.
 - The power is never turned up past a cap. If it's above one already, it comes down to it as fast as the step allows, apart from in the first tick after a switch from manual.
-- In automatic mode, the integral term is frozen while the load is too cold and the power is full or at least the cap, and while the load is too hot and the power is off. It's also frozen while the step holds the output back from the sum of the three terms, if that's the way that the error pushes it. At other times it adds up the error, within 0 to 100%.
-- On a switch from manual to automatic, the first automatic output equals the last manual one. The integral term only starts above that power if it takes that much to keep the elements on as they are.
-- After that, the output is as near to the sum of the three terms as the limits and the step allow. A cap only takes the place of 100% as the upper limit, and adding, changing or removing one doesn't restart the controller. The terms use the setpoint and the load's temperature at that tick, and the derivative term counts one tick's warming, even at a switch.
+- On a switch from manual to automatic, the first automatic output equals the last manual one. The integral term starts no higher than that power, unless more is needed to keep the output level.
+- After that, the output is as near to the sum of the proportional, integral and derivative terms as the limits and the step allow. The terms use the setpoint and the load's temperature at that tick, and the derivative term counts one tick's warming, even at a switch.
+- A cap only takes the place of 100% as the upper limit. Adding, changing or removing one doesn't restart the controller.
+- In automatic mode, the integral term adds up the error, within 0 to 100%, except in two cases, when it's frozen:
+  - The load is too cold, and the power is full, at or above the cap, or kept too low by the step.
+  - The load is too hot, and the power is off, or kept too high by the step.
 - A manual power is reached as fast as the step allows.
 
 **The schedule**
 
 - A ramp moves at exactly its rate, never passes its target, and ends when it gets there. A hold lasts exactly its time, and a jump takes one second, which is the least for any step. The schedule runs for the whole of each tick, in either mode.
-- A cone ramp moves at exactly its rate to its cone's temperature, and never past it. It ends in its first second with the heatwork at that temperature or more, and never before.
+- A cone ramp moves at exactly its rate to its cone's temperature, and never past it. It ends as soon as the heatwork has reached that temperature, and never before.
 - A soak counts just the seconds when the load is within its band. It ends in the one that completes its time, and never before. Soaks and cone ramps go by the load and the heatwork of that tick.
-- Each step that ends is handed to the log once, in order, in that tick.
+- Each step that ends is logged once, in order, in that tick.
 - An edit never moves the setpoint by itself, and saving the same steps again changes nothing.
 - An edited schedule goes on from the step that the rules above give. If the firing keeps its place, the time already counted carries over from a hold to a hold, or from a soak to a soak with the same band. Otherwise it's forgotten.
 - While a schedule runs, altering or deleting steps above its current move changes no later setpoint for the same loads and heatwork, unless that adds or removes a copy of that move. That it changes no later output, and so no later load, is only tested.
@@ -129,13 +135,13 @@ These hold for any gains, temperatures and files.
 **The ware**
 
 - Within a firing, no tick and no edit lowers the heatwork. That it follows its formula is only tested, and so are the cones' temperatures.
-- The ware starts afresh just when an edit sends an ended schedule back to step 1. The last ware's summary is then handed to the log, after that edit's `applied`.
+- The ware starts afresh just when an edit sends an ended schedule back to step 1. The last ware's summary is then logged, after that edit's `applied` line.
 
 **The files**
 
-- A file that doesn't parse is rejected and changes nothing. One that parses is accepted. Which texts parse, and what they mean, is only tested.
-- Each save that was found for a tick is applied, rejected or reported as waiting, and handed to the log as such, before that tick's output is chosen. Finding the saves, and writing the log's lines, are only tested.
-- Linux is asked whether a file is open for writing before it's read and again afterward, and only a read where neither answer was yes is applied. Catching a save that begins and ends between the two questions is only tested.
+- A file that's found to be invalid is rejected and changes nothing. One that's found to be valid is applied.
+- Each save that's found for a tick is applied, rejected or left waiting, and is logged as such before that tick's output is chosen.
+- A file isn't applied if Linux says that it's open for writing, just before or just after it's read. That doesn't prove that half of a save is never applied: Linux can't always tell, as [The files](#the-files) explains, and catching a save that begins and ends during the read is only tested.
 - No read takes in more than 10 MB of a file.
 
 ## What's only tested
