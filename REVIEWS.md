@@ -23,3 +23,36 @@ README.md or NOTES.md allows each of these, but they could mislead someone who's
 
 ### Also seen
 - At `--speed 10000`, 6 of 20,000 attempts to open the mode file for writing with `O_NONBLOCK` failed with `EAGAIN`. None did at the default speed, and no ordinary save was seen to fail.
+
+## 2027-01-07, a second look, at what the first left out
+
+**Two bugs found.** Both need an unusual setup, and both use the default options.
+
+They were seen as root, with the program started under `setpriv --bounding-set -lease,-dac_override,-dac_read_search`. Permissions then bind it as they do an ordinary user, and `chown` makes a file another user's.
+
+### Bugs
+1. **After `touch -cm` on another user's file, saves that Linux doesn't report are never applied.**
+   - *Input:* `control/mode` belongs to another user, says `manual 100`, and has a hard link, `link`. Start `tmp/main control --duration 10m`. Once the file is applied, run `touch -cm control/mode`. Three seconds later, run `echo 'manual 0' > link`.
+   - *Right answer:* `manual 0` is applied once it has been still for a second, as it is without the `touch`. NOTES.md says that such a change counts as a save. README.md's limit is only for a `touch -cm` that *follows* a save in the same tick, and only until the file is saved again.
+   - *What it did:* It logged one `waiting` line, saying that the file is "open for writing, or keeps being saved", though neither was true. A second save through the link, 20 seconds later, logged nothing. The firing ended with `output=100.00`. In another run, a save to `control/mode` itself freed it. After the same `touch`, `chmod 000` also logs `waiting`, where it should log `rejected`.
+2. **A control folder that's unreadable for a moment ends the firing.**
+   - *Input:* Run a copy of the example. Then run `chmod -R 644 control`, a common slip, and two seconds later `chmod 755 control`.
+   - *Right answer:* Both files are rejected, the firing goes on, and they're applied once they can be read. NOTES.md says that an unreadable file is rejected, and that becoming readable or unreadable counts as a save. It only has the program stop for a folder that's missing, or that its path no longer leads to. The firing does go on when the same is done to the two files, or to the folder above.
+   - *What it did:* It logged the summary and `kiln: "control": access is denied`, and ended with 1, so the firing was lost. `chmod 000 control; chmod 755 control` does the same, with no pause at all. So does `chmod 311 control`, which leaves both files readable.
+
+### What else was tried, on the built program
+- The ticket's cases 5 and 6, and most cases of the two tickets before it, on cones and on edits. All gave the tickets' figures.
+- Saves by `vim`, `ed`, `sed`, `perl` and `cp -p`, and slow ones, both to the program's own files and to another user's. On another user's, half of a save was applied only where README.md or NOTES.md says that it can be.
+- About 50 odd lines: ranges such as `hold 10-15m`, Unicode digits and spaces, terminal escapes, Latin-1, UTF-16, and numbers with ten million digits. None took over 0.2 seconds.
+- Folder paths with a line break, bytes that aren't UTF-8, or `..` after a link. A log that's closed, non-blocking, or on a terminal that goes away.
+- The pace on a real clock, a flood of other files in the folder, and suspending just after a save. Memory and open files stayed level over 9,000 saves.
+- Not tried: a network disk, and running out of Linux's file watches.
+
+### For the owner to decide
+The rules on edits allow both of these. They use the example, with `auto`.
+
+1. **Undoing a wrong save doesn't get the firing's place back.** At 9:00:00, save only the first step, as an editor's autosave might between a cut and a paste. Put the whole file back a tick later. The firing goes back to step 2, holds the drying hour at 850 °C, cools to 600 °C, and ends at 15:44:20 instead of 10:34:10. Only the `applied` lines show it. Should going back log a warning?
+2. **Deleting the finished steps restarts the hold that's under way.** At 10:33:00, a minute before the top hold ends, delete steps 1 to 4. The hold starts again, and the heatwork is 1071.7 instead of 1065.3. Should its time carry over?
+
+### Also seen
+- While another program keeps a write lease on a control file (`F_SETLEASE`, as a file server may) and won't give it up, the ticks stop for about 45 seconds, and nothing is logged. The firing then goes on.
