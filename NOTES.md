@@ -10,12 +10,13 @@ None.
 4. When I switch from manual to automatic, the first automatic output equals the last manual one.
 5. A rejected file never changes the setpoint or the mode, and the log says why it was rejected.
 6. A file that I save is applied at the next tick, and is logged before the output that it causes. A file that I'm still writing isn't applied.
-7. While a schedule runs, altering or deleting steps above its current move changes no later setpoint or output, unless that adds or removes a copy of that move.
+7. While a schedule runs, altering or deleting steps above its current move changes no later setpoint or output, unless that adds or removes a copy of that move. One that's cooling off doesn't count as running.
 8. No edit moves the setpoint by itself, and saving the same steps again changes nothing.
 9. A soak never ends before it has had its whole time within its band, and a cone ramp never ends before its cone is reached.
 10. Within a firing, the heatwork never falls, whatever I edit.
 11. The controller never turns the power up past my cap.
 12. Without a cap, every output is what it was before there were caps.
+13. A new firing never counts the last one's heatwork.
 
 ## Other rules
 - The kiln starts at 20 °C, in manual mode with the power off. It stays off until it has a valid mode file, and a first mode of `auto` counts as a switch from manual, so its first output is 0.
@@ -34,7 +35,8 @@ None.
 - Every step takes at least one second, even a jump or `hold 0m`. A cone ramp moves the setpoint in its last second too, even if its cone was reached before it began.
 - The load and the heatwork at a tick stand for all of that tick's seconds, in either mode. Soaks, the heatwork and the peak go by the load and the setpoint as the controller gets them, to a thousandth of a degree, and not as the log rounds them.
 - Every step that ends is logged as `finished`, in order, just before that tick's line. A step that an edit skips isn't, and one that's run again is logged again.
-- A new firing begins whenever an edit sends an ended schedule back to step 1, by README.md's rule 2 or its rule 4. The first valid schedule doesn't begin one, however late it comes, and nor does sending a running schedule back.
+- A schedule is cooling off when it has a move, only holds and soaks are left to run, and the setpoint is 50 °C or less. It then counts as ended for every rule on edits and new firings, however hot the load is, and even if it has never been hotter.
+- A new firing begins whenever an edit sends a schedule that has ended or is cooling off back to step 1, by README.md's rule 2 or its rule 4. The first valid schedule doesn't begin one, however late it comes, and nor does sending any other running schedule back.
 - A new firing's peak starts at the load's temperature then. The `time` of a `finished`, `tick` or `stopped` line still counts from the program's start.
 - One wrong line rejects the whole file. So does being empty, over 10 MB, missing, unreadable, a symbolic link or anything else but a regular file.
 - A hold or a soak has to be whole seconds, and can't be written in a smaller unit.
