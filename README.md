@@ -90,12 +90,14 @@ The *heatwork* is the temperature at which a steady 60/h ramp would have done as
 
 A firing lasts until the program stops, or until an edit sends an ended schedule back to step 1. After such an edit the ware is new, so the heatwork and the summary's figures start afresh. The kiln, the controller and the ticks' clock carry on.
 
+A schedule is *cooling off* when it has a move (a ramp, a cone ramp or a jump), only holds and soaks are left to run, and the setpoint is 50 °C or less. For every rule on edits and new firings, it then counts as ended, and no longer as running. Its holds and soaks still run and are logged, and a save that changes no finished step still keeps its place. So you can add `hold 24h` to the firing above, and save a new schedule while it cools. Any other running schedule keeps its ware when it's replaced, heatwork and all.
+
 ## Editing a schedule
 
 No edit moves the setpoint by itself. Call a ramp, a cone ramp or a jump a *move*, and count a soak as a hold. The current move is the one under way, or else the last one finished. The first of these rules that fits decides where the firing goes on from:
 
 1. If no finished step has changed, the firing keeps its place.
-2. If the schedule has ended, and any step numbered before the current move differs, it starts again at step 1. Any other edit to an ended schedule goes by rule 4.
+2. If the schedule has ended or is cooling off, and any step numbered before the current move differs, it starts again at step 1. Any other edit to such a schedule goes by rule 4.
 3. If the current move is still in the file, unchanged, the firing stays with that move, whatever its number is now. Nothing that was changed, added or removed above it is run. Below it, the firing keeps its place and the time already held, or goes back to the first finished hold that changed. A move is still in the file if it occurs as many times as before, and the second of three stays the second.
 4. Otherwise the firing goes back to the first changed step. That's how you raise a hold's temperature, or replace everything with `jump to 20`.
 
@@ -130,12 +132,13 @@ These hold for any gains, temperatures, modes and schedules. Two jobs are only t
 - Each step that ends is logged once, in order, in that tick.
 - An edit never moves the setpoint by itself, and saving the same steps again changes nothing.
 - An edited schedule goes on from the step that the rules above give. If the firing keeps its place, the time already counted carries over from a hold to a hold, or from a soak to a soak with the same band. Otherwise it's forgotten.
-- While a schedule runs, altering or deleting steps above its current move changes no later setpoint for the same loads and heatwork, unless that adds or removes a copy of that move. That it changes no later output, and so no later load, is only tested.
+- While a schedule runs and isn't cooling off, altering or deleting steps above its current move changes no later setpoint for the same loads and heatwork, unless that adds or removes a copy of that move. That it changes no later output, and so no later load, is only tested.
 
 **The ware**
 
 - Within a firing, no tick and no edit lowers the heatwork. That it follows its formula is only tested, and so are the cones' temperatures.
-- The ware starts afresh just when an edit sends an ended schedule back to step 1. The last ware's summary is then logged, after that edit's `applied` line.
+- The ware starts afresh, with no heatwork, just when an edit sends a schedule that has ended or is cooling off back to step 1. The last ware's summary is then logged, after that edit's `applied` line.
+- Saving a different first step over a schedule that's cooling off always starts from step 1, with no heatwork.
 
 **The files**
 

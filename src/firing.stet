@@ -72,16 +72,24 @@ pub fn Firing.apply(edit self, file: ControlFile, contents: [u8]) -> Ware? {
       and identical(self, Firing { ..old self, schedule: @schedule, ware: @ware })
   }
 
-  // The ware is new just when an edit sends an ended schedule back to step 1. No other edit touches
-  // it, so within a firing no edit takes heatwork away.
+  // The ware is new just when an edit sends a schedule that has ended or is cooling off back to
+  // step 1. No other edit touches it, so within a firing no edit takes heatwork away.
   claim if succeeds {
-    if old @schedule.steps_done == old @schedule.steps.size > 0 and @schedule.steps_done == 0 {
+    if (old @schedule.steps_done == old @schedule.steps.size > 0
+          or (old @schedule).is_cooling_off())
+        and @schedule.steps_done == 0 {
       result is some(fired)
         and identical(fired, old @ware)
         and identical(@ware, Ware.new(@kiln.readings().load))
     } else {
       result is none and identical(@ware, old @ware)
     }
+  }
+
+  // A schedule that begins differently is fired in full in a cooling kiln, with no heatwork yet.
+  claim if (old @schedule).is_cooling_off()
+      and @schedule.steps.get(0) != (old @schedule).steps.get(0) {
+    @schedule.steps_done == 0 and @ware.heatwork == 0
   }
 
   // The new steps go into the schedule that's running, so its rules on edits hold of the firing.
@@ -93,7 +101,7 @@ pub fn Firing.apply(edit self, file: ControlFile, contents: [u8]) -> Ware? {
     :mode => @mode = mode_file.parse(contents)
     :setpoint => {
       // Before its first valid file, a firing has no schedule that could have ended.
-      had_ended = @schedule.step_number() is none and not @schedule.steps.is_empty()
+      had_ended = @schedule.counts_as_ended() and not @schedule.steps.is_empty()
       @schedule.replace_steps(setpoint_file.parse(contents))
       if had_ended and @schedule.steps_done == 0 {
         return replace(edit @ware, Ware.new(@kiln.readings().load))

@@ -266,9 +266,10 @@ test "a slow cone ramp ends short of its temperature" with scenarios {
   expect end_of(log, 2) == "time=8:59:20 setpoint=968.8 load=968.8"
 }
 
+const glaze =
+  "ramp to 100 at 100/h\nsoak 15m\nramp to 1100 at 150/h\nramp to cone 6 at 60/h\njump to 20"
+
 test "README.md's glaze firing reaches cone 6" with scenarios {
-  glaze =
-    "ramp to 100 at 100/h\nsoak 15m\nramp to 1100 at 150/h\nramp to cone 6 at 60/h\njump to 20"
   log = fire(glaze, 12)
   expect end_of(log, 4) == "time=9:45:10 setpoint=1222.0 load=1222.0"
   expect logged(log, "summary")
@@ -283,6 +284,42 @@ test "new ware has to reach its cone, though the last ware got past it" with sce
   expect end_of(log[at..], 1).starts_with("time=15:49:30 ")
   expect logged(log, "summary")
     == [example_summary, "summary time=6:00:00 peak=1002.2 kwh=14.27 heatwork=1004.2 cone=06"]
+}
+
+test "a new schedule in a cooling kiln is fired from step 1, on new ware" with scenarios {
+  bisque = "ramp to 600 at 150/h\nramp to cone 04 at 150/h\njump to {each(20, 25)}"
+  log = fire("{glaze}\nhold 24h", 36, (24h, bisque))
+  at = log.find("applied file=setpoint steps=3 step=1") else panic("the edit is applied")
+  expect log[at + 1] == "summary time=24:00:00 peak=1222.3 kwh=44.56 heatwork=1227.1 cone=6"
+  expect end_of(log[at..], 2) == "time=31:08:10 setpoint=1063.0 load=1066.6"
+  expect logged(log[at + 2..], "summary")
+    == ["summary time=12:00:00 peak=1067.7 kwh=30.73 heatwork=1068.9 cone=04"]
+}
+
+test "a schedule that's cooling off keeps its place if no finished step changes" with scenarios {
+  log = fire("{glaze}\nhold 24h", 36, (24h, "{glaze}\nhold 20h"))
+  expect log.has("applied file=setpoint steps=6 step=6")
+  expect end_of(log, 6).starts_with("time=29:45:10 ")
+  expect logged(log, "summary")
+    == ["summary time=36:00:00 peak=1222.3 kwh=44.56 heatwork=1227.1 cone=6"]
+}
+
+// Changes the first step, during a last hold at this temperature.
+fn edited_in_hold_at(degrees: Int) -> List<Text> {
+  rest = "hold 10m\njump to {degrees}\nhold 2h"
+  fire("jump to 300\n{rest}", 3, (1h, "jump to 400\n{rest}"))
+}
+
+test "a last hold at 50 °C is cooling off, and one at 51 °C is still running" with scenarios {
+  cooling = edited_in_hold_at(50)
+  expect logged(cooling, "applied").last() == "applied file=setpoint steps=4 step=1"
+  expect logged(cooling, "summary")
+    == ["summary time=1:00:00 peak=100.5 kwh=1.15", "summary time=2:00:00 peak=158.1 kwh=1.17"]
+
+  running = edited_in_hold_at(51)
+  expect logged(running, "applied").last() == "applied file=setpoint steps=4 step=4"
+  expect end_of(running, 4).starts_with("time=2:10:10 ")
+  expect logged(running, "summary") == ["summary time=3:00:00 peak=100.5 kwh=1.15"]
 }
 
 // The output on each tick line.

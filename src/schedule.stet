@@ -48,6 +48,17 @@ pub fn Schedule.setpoint(self) -> Temperature {
 
 fn Schedule.has_ended(self) -> Bool { @steps_done == @steps.size }
 
+// At or below this setpoint, holds and soaks at a schedule's end only let the kiln cool.
+const cool_degrees = 50
+
+// For the rules on edits and new firings, a schedule that's cooling off has ended too.
+pub fn Schedule.counts_as_ended(self) -> Bool {
+  claim result == (@has_ended() or @is_cooling_off())
+
+  last_move = @steps.find_last_where(step => step is not :hold(_) | :soak(_, _))
+  @has_ended() or (last_move is some(move) and move < @steps_done and @setpoint() <= cool_degrees)
+}
+
 // The number of the step that's under way, counting from 1, or none if they're all done.
 pub fn Schedule.step_number(self) -> Int? {
   if @has_ended() { none } else { @steps_done + 1 }
@@ -61,11 +72,11 @@ pub fn Schedule.replace_steps(edit self, take steps: List<Step>) {
   // The first of those rules that fits decides.
   claim if (old self).keeps_steps_before(old @steps_done, @steps) {
     @goes_on_from(old self, 0, 0)
-  } else if (old self).has_ended()
+  } else if (old self).counts_as_ended()
       and (old self).current_move() is some(move)
       and not (old self).keeps_steps_before(move, @steps) {
     @steps_done == 0 and @seconds_held == 0
-  } else if not (old self).has_ended()
+  } else if not (old self).counts_as_ended()
       and (old self).current_move() is some(move)
       and copies(@steps, (old @steps)[move]) == copies(old @steps, (old @steps)[move]) {
     any to in 0..@steps.size {
@@ -77,7 +88,7 @@ pub fn Schedule.replace_steps(edit self, take steps: List<Step>) {
 
   // Altering or deleting steps above the current move leaves the rest of a running firing as it
   // was, unless that adds or removes a copy of the move.
-  claim if not (old self).has_ended() and (old self).current_move() is some(move) {
+  claim if not (old self).counts_as_ended() and (old self).current_move() is some(move) {
     every to in 0..=move {
       if is_same_copy(old @steps, move, @steps, to) and @steps[to..] == (old @steps)[move..] {
         @has_same_future(old self)
@@ -85,9 +96,11 @@ pub fn Schedule.replace_steps(edit self, take steps: List<Step>) {
     }
   }
 
-  // After a schedule has ended, a new one only skips steps if it has all of those that led up to
-  // the last move.
-  claim if (old self).has_ended() and @steps_done > 0 and (old self).current_move() is some(move) {
+  // Once a schedule has ended or is cooling off, a new one only skips steps if it has all of those
+  // that led up to the last move.
+  claim if (old self).counts_as_ended()
+      and @steps_done > 0
+      and (old self).current_move() is some(move) {
     every at in 0..move { @steps.get(at) == (old @steps)[at] }
   }
 
@@ -108,8 +121,12 @@ pub fn Schedule.replace_steps(edit self, take steps: List<Step>) {
   proof copies_are_in_order(steps, @steps[move])
   prove if unchanged >= move { steps[..move] == @steps[..move] }
 
-  if @has_ended() {
-    if unchanged < move { @steps_done = 0 }  // It's a new firing.
+  if @counts_as_ended() {
+    if unchanged < move {
+      // It's a new firing.
+      @seconds_held = 0
+      @steps_done = 0
+    }
   } else if unchanged < @steps_done and find_again(@steps, move, steps) is some(moved) {
     return @go_on_from(move, steps, moved)
   }
@@ -272,6 +289,12 @@ pub fn Schedule.advance_one_second(edit self, load: Temperature, heatwork: Celsi
 fn ramp_one_second(level: Level, target: Degrees, rate: DegreesPerHour) -> Level {
   goal = target * parts_per_degree
   if goal > level { min(goal, level + rate) } else { max(goal, level - rate) }
+}
+
+pub spec fn Schedule.is_cooling_off(self) -> Bool {
+  (any step in @steps { step is :ramp(_, _) | :cone_ramp(_, _) | :jump(_) })
+    and (every at in @steps_done..@steps.size { @steps[at] is :hold(_) | :soak(_, _) })
+    and @setpoint().units <= 50_000
 }
 
 spec fn copies(steps: [Step], step: Step) -> Int { steps.count(other => other == step) }

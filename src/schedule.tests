@@ -103,11 +103,11 @@ test "a soak that's shortened to less than it has counted still ends in a second
 }
 
 test "a soak keeps its time when a step above the last move is deleted" {
-  var schedule = started([:hold(1), :jump(22), :soak(600, 5)])
-  _ = schedule.after(302s)
-  schedule.replace_steps([:jump(22), :soak(600, 5)])
-  expect schedule.after(299s) == (22, 2)
-  expect schedule.after(1s) == (22, none)
+  var schedule = started([:hold(1), :jump(52), :soak(600, 5)])
+  _ = schedule.after(302s, load: 50)
+  schedule.replace_steps([:jump(52), :soak(600, 5)])
+  expect schedule.after(299s, load: 50) == (52, 2)
+  expect schedule.after(1s, load: 50) == (52, none)
 }
 
 test "a cone ramp waits at its cone's temperature, from either side, until the cone is reached" {
@@ -126,4 +126,27 @@ test "a cone ramp is a move, so an edit above it isn't run" {
   _ = schedule.after(61s)
   schedule.replace_steps([:jump(400), :soak(60, 5), :cone_ramp(:cone_06, 60)])
   expect schedule.after(1m) == (502, 3)
+}
+
+test "a schedule is cooling off with a move behind it, none ahead and a setpoint of 50 °C or less" {
+  (steps, is_cooling): (List<Step>, Bool) = each(
+    ([:jump(50), :hold(600), :soak(60, 5)], true),
+    ([:ramp(0, 9999), :soak(600, 100)], true),
+    ([:jump(51), :hold(600)], false),
+    ([:jump(20), :hold(600), :jump(20)], false),
+    ([:jump(40), :ramp(20, 1), :hold(600)], false),
+    ([:hold(1), :hold(600)], false),
+  )
+
+  var schedule = started(steps)
+  _ = schedule.after(1m)
+  expect schedule.step_number() == 2 and schedule.counts_as_ended() == is_cooling
+}
+
+test "a new firing's first hold gets none of the time spent cooling off" {
+  var schedule = started([:hold(600), :jump(20), :hold(3600)])
+  _ = schedule.after(15m)
+  schedule.replace_steps([:hold(900), :jump(20), :hold(3600)])
+  expect schedule.after(899s) == (20, 1)
+  expect schedule.after(1s) == (20, 2)
 }
