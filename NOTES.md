@@ -23,7 +23,7 @@ None.
 - The controller follows the load's temperature. The derivative term acts on that temperature, and not on the error.
 - The integral term stays from 0 to 100%, and is also frozen while the step holds the output back. There's none in manual mode.
 - At the switch to automatic, the integral term starts at the least that keeps the output level. If nothing in its range does, it starts at 0 for a load that's too cold, and at the manual power for one that's too hot. So far from the setpoint, the output moves on by a step a tick from the second tick.
-- A drop in the setpoint doesn't clear the integral term, so a low target after a cooling can be overshot.
+- Neither a drop in the setpoint nor a new firing clears the integral term, so a low target after a cooling can be overshot.
 - A cap that's below the power doesn't cut it at once, since rules 2 and 4 still hold. The power comes down by a step a tick, and after a switch from manual that starts at the second tick.
 - While the power is at the cap or still above it, the integral term is frozen for a load that's too cold. For one that's too hot, it falls as it would with no cap.
 - A cap doesn't limit the integral term, or change where it starts at a switch. So a term that's above the cap stays there until the load passes the setpoint, and that target can be overshot.

@@ -306,3 +306,23 @@ test "the first schedule doesn't start a new firing, however late it comes" {
   _ = firing.run_for(2h)
   expect firing.apply(:setpoint, "hold 1h") is none and firing.ware.time_fired == 2h
 }
+
+test "a new firing keeps the integral term, unless it's cleared by way of manual 0" {
+  (is_cleared, peak): (Bool, Int) = each((false, 110), (true, 96))
+  var firing = automatic(
+    "ramp to 100 at 100/h\nsoak 15m\nramp to 1100 at 150/h\nramp to cone 6 at 60/h\njump to 20"
+  )
+
+  _ = firing.run_for(26h)
+  if is_cleared {
+    _ = firing.apply(:mode, "manual 0")
+    expect firing.tick().output == 0
+    _ = firing.apply(:mode, "auto")
+  }
+
+  expect firing.apply(:setpoint, "jump to 95\nhold 2h") is not none
+  expect firing.tick().integral is some(term)
+    and if is_cleared { term == 0 } else { 85 < term < 95 }
+  _ = firing.run_for(2h)
+  expect (firing.ware.peak - Celsius(peak)).abs() < 0.5
+}
