@@ -538,6 +538,53 @@ test "the second that a save with no event has to be still for isn't logged as a
   expect warnings().is_empty() and ticks_with("info: applied file=mode").size == 2
 }
 
+test "while the folder's permissions hide its files, they're rejected, and the firing goes on" {
+  fire_while(() => {
+    file_details.chmod("control", each(0o644, 0o000))
+    _ = tasks.sleep(2s)
+    file_details.chmod("control", 0o755)
+    _ = tasks.sleep(2s)
+    io.save("control/mode", "manual 20")
+  })
+
+  expect warnings() == [
+    `warn: rejected file=setpoint reason="access is denied"`,
+    `warn: rejected file=mode reason="access is denied"`,
+  ]
+
+  expect ticks_with("warn:") == [4, 4] and ticks_with("info: applied") == [1, 1, 6, 6, 8]
+  expect column("output") == "5 10 10 10 10 10 10 15 20 20"
+}
+
+test "a folder that's unreadable only between two ticks changes nothing" {
+  fire_while(() => {
+    file_details.chmod("control", 0o000)
+    _ = tasks.sleep(each(0ms, 100ms))
+    file_details.chmod("control", 0o755)
+  })
+
+  expect column("output") == "5 10 10 10 10 10 10 10 10 10" and warnings().is_empty()
+}
+
+test "a folder that can't be listed is still followed, until it's moved" {
+  expect fire_while(() => {
+    file_details.chmod("control", 0o311)
+    _ = tasks.sleep(1s)
+    rewrite("control/mode", "manual 20")
+    _ = tasks.sleep(2s)
+    io.rename("control", "elsewhere")
+  }) fails io.Error { reason: :missing, .. }
+
+  expect column("output") == "5 10 10 10 15 20" and warnings().is_empty()
+  expect Log.lines.last() is some(last) and last.starts_with("info: summary time=0:01:00 ")
+}
+
+test "a folder that's unreadable at the start is refused" {
+  file_details.chmod("control", each(0o000, 0o111, 0o311, 0o644))
+  expect fire_while(() => {}) fails io.Error { reason: :denied, .. }
+  expect Log.lines.is_empty()
+}
+
 test "the firing stops if its folder is removed" {
   expect fire_while(() => io.remove_tree("control")) fails io.Error { reason: :missing, .. }
   expect column("output") == "5 10 10"

@@ -23,6 +23,11 @@ expect_absent() {
   if grep -- "$1" log; then echo "didn't expect '$1'"; exit 1; fi
 }
 
+expect_count() {
+  count=$(grep -c -- "$2" log || true)
+  [ "$count" = "$1" ] || { echo "expected '$2' $1 times, but got it $count times"; exit 1; }
+}
+
 # Any arguments are a command to run the program under.
 start() {
   : > log
