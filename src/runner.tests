@@ -579,6 +579,53 @@ test "a folder that can't be listed is still followed, until it's moved" {
   expect Log.lines.last() is some(last) and last.starts_with("info: summary time=0:01:00 ")
 }
 
+type Place = above | folder | file
+type OwnersRights = Int where 0 <= it <= 7
+type Slips = List<(Place, OwnersRights, Whole)> where it.size <= 5
+
+test "whatever the permissions, the firing goes on, and follows a file just while it can be read" (
+  slips: Slips,
+) {
+  io.make_folders("studio")
+  io.rename("control", "studio/control")
+  fire_at(10, 200s, "studio/control", () => {
+    var rights = [7, 7, 6], power = 10, was_readable = true, rejections = 0
+    for (place, changed_to, saved) in slips {
+      rights[Int(place)] = changed_to
+      set_rights(rights)
+      save_unreported("studio/control/mode", "manual {saved}")
+      _ = tasks.sleep(3s)
+
+      is_readable = rights[0] & 1 != 0 and rights[1] & 1 != 0 and rights[2] & 4 != 0
+      if is_readable { power = saved } else if was_readable { rejections += 1 }
+      was_readable = is_readable
+      expect column("output").ends_with(" {power}")
+      expect ticks_with("warn: rejected file=mode").size == rejections
+    }
+  })
+
+  expect Log.lines.last() == "info: stopped time=0:03:20" and ticks_with("warn: waiting").is_empty()
+}
+
+// Sets the owner's rights to each Place, as root would.
+fn set_rights(rights: [Int]) {
+  Fs.ignores_modes = true
+  file_details.chmod("studio", rights[0] * 0o100)
+  file_details.chmod("studio/control", rights[1] * 0o100)
+  file_details.chmod("studio/control/mode", rights[2] * 0o100)
+  Fs.ignores_modes = false
+}
+
+test "a save isn't lost if its file is out of reach for just one of a tick's calls" {
+  calls_before = each(0..60)
+  fire_while(() => {
+    io.save("control/mode", "manual 20")
+    Fs.failing_calls = [calls_before]
+  })
+
+  expect column("output").ends_with(" 20 20")
+}
+
 test "a folder that's unreadable at the start is refused" {
   file_details.chmod("control", each(0o000, 0o111, 0o311, 0o644))
   expect fire_while(() => {}) fails io.Error { reason: :denied, .. }

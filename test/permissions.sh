@@ -40,6 +40,15 @@ expect_count 2 rejected
 chmod 000 control
 chmod 755 control
 await_two_more_ticks
+
+# No rights that an owner can have to the folder stop the saves that come after them.
+for rights in 0 1 2 3 4 5 6 7; do
+  chmod "${rights}00" control
+  await_two_more_ticks
+  if [ $((rights % 2)) = 0 ]; then chmod u+x control; fi
+  echo "manual 4$rights" > control/mode
+  await "applied file=mode mode=manual power=4$rights.00"
+done
 kill -TERM "$kiln"
 expect_exit 143
 
