@@ -17,6 +17,7 @@ None.
 11. The controller never turns the power up past my cap.
 12. Without a cap, every output is what it was before there were caps.
 13. A new firing never counts the last one's heatwork.
+14. No change of permissions ends a firing.
 
 ## Other rules
 - The kiln starts at 20 °C, in manual mode with the power off. It stays off until it has a valid mode file, and a first mode of `auto` counts as a switch from manual, so its first output is 0.
@@ -48,6 +49,6 @@ None.
 - A change that Linux doesn't report, as through a hard link or from another machine, counts as a save too. So does becoming readable or unreadable. If Linux won't say whether that file is open, it first has to be still for a second.
 - At the start, and if Linux drops file events, both files count as saved. After many thousands of other changes in the folder during a suspend, a save can be a tick late, or be logged twice.
 - Ticks come at most about 1,000 times a second, whatever the speed. Time that's lost to that, or to a suspend, isn't made up.
-- `--duration` is rounded up to a whole tick, and ends the program with 0. A wrong option ends it with 2, and a control folder that's missing with 1. So does one that its path no longer leads to, as when it's removed, moved or swapped for another.
+- `--duration` is rounded up to a whole tick, and ends the program with 0. A wrong option ends it with 2, and a control folder that's missing, or unreadable at the start, with 1. So does one that its path no longer leads to, as when it's removed, moved or swapped for another.
 - A firing that loses its control folder logs its summary just before the error, and no `stopped` line.
 - If the log can't be written, the program ends: with 141 for a closed pipe, and otherwise with 1.

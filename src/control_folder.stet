@@ -1,9 +1,10 @@
 // Watches the control folder, and reads each file once it has been saved.
 must only panic explicitly
 
-import file_watch { TreeWatch }
+import file_details
 import io
 import tasks
+import unix { Change, Watch, Watcher }
 import ./firing { ControlFile }
 import ./waiting { Wait }
 
@@ -13,7 +14,7 @@ pub data Save { file: ControlFile, contents: Contents }
 
 pub type ControlFolder {
   path: Path,
-  watch: TreeWatch,
+  watcher: Watcher,
   // The folder that the path led to when the watch began.
   watched: io.Stat,
   // The files that have changed since they were last read.
@@ -40,11 +41,12 @@ const glance = 1ms
 
 // Both files count as saved at first, so the first tick reads them.
 pub fn ControlFolder.watch(path: Path) -> ControlFolder {
-  watch = file_watch.watch_tree_filtered(path, [], (name, _) => file_named(name) is none)
+  _ = io.Folder.open_to_read(path).list_names()  // It has to be a readable folder at the start.
+  watcher = start_watcher(path)
   watched = io.stat(path) else fail io.error(path, :missing)
   var folder = ControlFolder {
     path,
-    watch,
+    watcher,
     watched,
     unread: Map(),
     seen: Map(),
@@ -54,6 +56,21 @@ pub fn ControlFolder.watch(path: Path) -> ControlFolder {
 
   for file in ControlFile.all { folder.note_progress(file, :finished) }
   folder
+}
+
+// Linux only checks the folder's permissions when a watch begins. A `file_watch.TreeWatch` begins
+// again whenever they change, so it would fail, or miss saves, once the folder couldn't be listed.
+fn start_watcher(path: Path) -> Watcher {
+  watcher = match Watch.open() {
+    :ok(opened) => opened
+    :failed(reason) => fail io.error(path, reason)
+  }
+
+  match Watch.add(watcher, path) {
+    :ok(_) => watcher
+    :failed(:full) => fail io.error(path, :too_many)  // It's the watches that have run out.
+    :failed(reason) => fail io.error(path, reason)
+  }
 }
 
 // Waits until the deadline, and returns the files that were saved since the last call. Fails if the
@@ -74,7 +91,7 @@ pub fn ControlFolder.saves_until(edit self, deadline: MonotonicTime) -> List<Sav
   }
 
   // No file is large enough to use up the memory, or to hold up the ticks for long.
-  claim before io.Folder.read(_, _, max_bytes) { max_bytes <= 10_000_000 }
+  claim before io.File.read_all(_, max_bytes) { max_bytes <= 10_000_000 }
 
   loop {
     time_left = deadline - glance - Clock.monotonic()
@@ -113,7 +130,7 @@ fn ControlFolder.read_saves(edit self) -> List<Save> {
   if saves.is_empty() { return [] }
   for save in saves {
     @unread.swap_remove(save.file)
-    if save.contents is :read(_) { @seen[save.file] = save.contents }
+    @seen[save.file] = save.contents
   }
 
   // If another save began meanwhile, what was read may be half of it, such as "manual 5" for
@@ -126,35 +143,37 @@ fn ControlFolder.read_saves(edit self) -> List<Save> {
 // Returns none if the file hasn't changed, or is still being written.
 fn ControlFolder.read(self, file: ControlFile) -> Save? {
   progress = try @unread.get(file)
-  bytes = read_finished(@path, file.name, progress) catch error {
+  bytes = read_finished(@path_of(file), progress) catch error {
     return Save { file, contents: :unreadable(error) }
   }
 
   Save { file, contents: :read(try bytes) }
 }
 
+fn ControlFolder.path_of(self, file: ControlFile) -> Path { "{@path}/{file.name}" }
+
 // Returns none if the file is still being written.
-fn read_finished(path: Path, name: Str, progress: Progress) -> List<u8>? {
+fn read_finished(path: Path, progress: Progress) -> List<u8>? {
   // Nothing is returned if Linux says that the file has a writer, and it's asked on both sides of
   // the read.
-  claim if succeeds and result is not none {
-    io.Folder.is_open_for_writing never returned some(true)
-  }
+  claim if succeeds and result is not none { io.is_open_for_writing never returned some(true) }
 
-  claim before io.Folder.read(_, file, _) { io.Folder.is_open_for_writing(_, file) called }
-  claim after io.Folder.read(_, file, _) returned _ {
-    io.Folder.is_open_for_writing(_, file) called
-  }
+  claim before read_regular_file(file) { io.is_open_for_writing(file) called }
+  claim after read_regular_file(file) returned _ { io.is_open_for_writing(file) called }
 
-  // A Folder refuses a pipe, which would hold up the loop, and a link, whose target isn't watched.
-  // It isn't kept open, since Linux would then not report the folder's removal.
-  folder = io.Folder.open_to_read(path)
-  if is_being_written(folder.is_open_for_writing(name), progress) { return none }
-  bytes = folder.read(name, max_file_bytes)
+  if is_being_written(io.is_open_for_writing(path), progress) { return none }
+  bytes = read_regular_file(path)
 
   // A writer that came during the read may not have caused an event yet.
-  if is_being_written(folder.is_open_for_writing(name), progress) { return none }
+  if is_being_written(io.is_open_for_writing(path), progress) { return none }
   bytes
+}
+
+// Refuses a pipe, which would hold up the loop, and a link, whose target isn't watched. An
+// `io.Folder` would do that too, but can't be opened on every folder whose files can be read.
+fn read_regular_file(path: Path) -> List<u8> {
+  if io.stat_no_follow(path)?.kind == :link { fail io.error(path, :link) }
+  file_details.open_regular_file(path).read_all(max_file_bytes)
 }
 
 // Its progress only decides if Linux can't say whether the file is open. A reported close may be
@@ -193,11 +212,7 @@ fn ControlFolder.is_gone(self) -> Bool {
 // Returns whether the file differs from the last look. A save through a hard link, or from another
 // machine, causes no event, so this is the only sign of it.
 fn ControlFolder.look_for_change(edit self, file: ControlFile) -> Bool {
-  contents = Contents.read(
-    io.Folder.open_to_read(@path).read(file.name, max_file_bytes)
-  ) catch error {
-    :unreadable(error)
-  }
+  contents = Contents.read(read_regular_file(@path_of(file))) catch error { :unreadable(error) }
 
   if @seen.get(file) == contents { return false }
   @seen[file] = contents
@@ -210,11 +225,8 @@ fn ControlFolder.look_for_change(edit self, file: ControlFile) -> Bool {
 
 // Waits up to `limit` for some changes, and returns the files whose contents they may affect.
 fn ControlFolder.note_changes(edit self, limit: Duration) -> Set<ControlFile> {
-  changes =
-    tasks.limit_waits(limit, () => { @watch.next_skipping((name, _) => file_named(name) is none) })
-
   var changed = Set<ControlFile>()
-  for change in changes else [] {
+  for change in tasks.limit_waits(limit, () => @next_changes()) {
     match change.kind {
       :closed_after_write | :moved_here | :created | :moved_away | :removed => {
         file = file_named(change.name) else continue
@@ -236,6 +248,23 @@ fn ControlFolder.note_changes(edit self, limit: Duration) -> Set<ControlFile> {
   }
 
   changed
+}
+
+// Waits for changes to the folder itself or a control file. There are none if the wait is cut
+// short.
+fn ControlFolder.next_changes(self) -> List<Change> {
+  loop {
+    changes = match Watch.read(@watcher) {
+      :ok(changes) => changes
+      :timed_out | :canceled => return []
+      :failed(reason) => fail io.error(@path, reason)
+      :malformed => fail io.error(@path, :other)
+    }
+
+    if changes.any(change => change.name.is_empty() or file_named(change.name) is not none) {
+      return changes
+    }
+  }
 }
 
 fn ControlFolder.note_progress(edit self, file: ControlFile, progress: Progress) {
