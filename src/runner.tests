@@ -538,6 +538,39 @@ test "the second that a save with no event has to be still for isn't logged as a
   expect warnings().is_empty() and ticks_with("info: applied file=mode").size == 2
 }
 
+// Linux reports `touch -cm` as a write, and no close comes after it.
+fn touch_mode() { Watch.after(0ms, :written, "control/mode") }
+
+test "after a touch, a save with no event is applied once it has been still for a second" {
+  sim.set_max_delay(0ms)
+  hide_writers()
+  fire_while(() => {
+    touch_mode()
+    _ = tasks.sleep(3s)
+    save_unreported("control/mode", "manual 0")
+  })
+
+  expect column("output") == "5 10 10 10 10 10 10 5 0 0" and warnings().is_empty()
+}
+
+// Follows `hide_writers`. The fake only holds an owner to a file's mode, so this user stands in.
+fn deny_mode(is_denied: Bool) {
+  Fs.user = 2000
+  file_details.chmod("control/mode", if is_denied { 0o000 } else { 0o666 })
+  if not is_denied { Fs.user = 1000 }
+}
+
+test "after a touch, a file that becomes unreadable is rejected" {
+  hide_writers()
+  fire_while(() => {
+    touch_mode()
+    _ = tasks.sleep(3s)
+    deny_mode(true)
+  })
+
+  expect warnings() == [`warn: rejected file=mode reason="access is denied"`]
+}
+
 test "while the folder's permissions hide its files, they're rejected, and the firing goes on" {
   fire_while(() => {
     file_details.chmod("control", each(0o644, 0o000))

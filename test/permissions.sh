@@ -64,3 +64,24 @@ expect_exit 1
 await 'info: summary'
 await 'kiln: "control": no such file or folder'
 chmod 755 elsewhere
+
+# Only root can make a file another user's, which keeps Linux from saying whether it's open.
+[ -n "$as_user" ] || exit 0
+mv elsewhere control
+chown 2000 control/mode
+ln control/mode library
+start $as_user
+
+# Linux reports this touch as a write with no close, and a save through the link not at all.
+touch -cm control/mode
+await_two_more_ticks
+echo 'manual 0' > library
+await 'applied file=mode mode=manual power=0.00'
+
+touch -cm control/mode
+await_two_more_ticks
+chmod 000 control/mode
+await 'rejected file=mode reason="access is denied"'
+chmod 644 control/mode
+await 'applied file=mode mode=manual power=0.00'
+expect_absent waiting
