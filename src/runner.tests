@@ -571,6 +571,79 @@ test "after a touch, a file that becomes unreadable is rejected" {
   expect warnings() == [`warn: rejected file=mode reason="access is denied"`]
 }
 
+type Stir =
+  | touch
+  | save_by_link(Whole)
+  | save_by_name(Whole)
+  | save_slowly(Whole, is_denied_meanwhile: Bool)
+  | deny(Bool)
+
+type Stirs = List<Stir> where it.size <= 5
+
+fn last_mode_line() -> Text {
+  Log.lines.last_where(line => line.contains(" file=mode ")) else panic("it's read at the start")
+}
+
+test "whatever came before, another user's file is followed once it's whole and still" (
+  stirs: Stirs,
+) {
+  hide_writers()
+  fire_at(10, 500s, "control", () => {
+    var power = 10, is_denied = false
+    for stir in stirs {
+      if stir is :save_by_name(_) | :save_slowly(_, _) { is_denied = false }
+      if stir is :deny(now_denied) { is_denied = now_denied }
+      if stir is :save_by_link(saved) | :save_by_name(saved) | :save_slowly(saved, _) {
+        power = saved
+      }
+
+      deny_mode(is_denied)
+      match stir {
+        :touch => touch_mode()
+        :save_by_link(_) => save_unreported("control/mode", "manual {power}")
+        :save_by_name(_) => rewrite("control/mode", "manual {power}")
+        :save_slowly(_, is_denied_meanwhile) => {
+          file = io.open_to_write("control/mode")
+          file.resize(0)
+          file.add("manual 1")
+          for (is_hidden, pause) in [(false, 1s), (is_denied_meanwhile, 2s), (false, 3s)] {
+            deny_mode(is_hidden)
+            _ = tasks.sleep(pause)
+          }
+
+          file.add("{power - 10}")
+          file.close()
+        }
+        :deny(_) => {}
+      }
+
+      _ = tasks.sleep(3s)
+      expect last_mode_line()
+        == if is_denied {
+          `warn: rejected file=mode reason="access is denied"`
+        } else {
+          "info: applied file=mode mode=manual power={power}.00"
+        }
+    }
+  })
+
+  expect not Log.lines.has("info: applied file=mode mode=manual power=1.00")
+}
+
+test "with slow ticks, a touch neither holds up a later save nor starts its wait" {
+  // The ticks come every 10s, and the touch at 13.5s.
+  (pause, tick): (Duration, Int) = each((3s, 2), (6s, 3), (9s, 3))
+  hide_writers()
+  fire_at(1, 40s, "control", () => {
+    _ = tasks.sleep(10s)
+    touch_mode()
+    _ = tasks.sleep(pause)
+    save_unreported("control/mode", "manual 0")
+  })
+
+  expect ticks_with("info: applied file=mode") == [1, tick] and warnings().is_empty()
+}
+
 test "while the folder's permissions hide its files, they're rejected, and the firing goes on" {
   fire_while(() => {
     file_details.chmod("control", each(0o644, 0o000))
