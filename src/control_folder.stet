@@ -7,6 +7,7 @@ import tasks
 import unix { Change, Watch, Watcher }
 import ./firing { ControlFile }
 import ./waiting { Wait }
+import ./writes { Writes }
 
 // A save that's `held_up` can't be read yet, and has waited for long enough to say so.
 pub type Contents = read(List<u8>) | unreadable(io.Error) | held_up
@@ -24,6 +25,7 @@ pub type ControlFolder {
   // What each file held when it was last applied or rejected.
   last_used: Map<ControlFile, Contents>,
   waits: Map<ControlFile, Wait>,
+  writes: Map<ControlFile, Writes>,
 }
 
 // How far a save seems to have got, going by the file's last event, or by when it last changed if
@@ -32,6 +34,9 @@ type Progress = writing | finished | unreported(changed_at: MonotonicTime)
 
 // With nothing else to go by, a save counts as over once the file has been still for this long.
 const settling_time = 1s
+
+// While a write has had no close, the file is also looked at this often between the ticks.
+const look_interval = 100ms
 
 // This is room for some 400,000 steps.
 const max_file_bytes = 10_000_000
@@ -52,9 +57,10 @@ pub fn ControlFolder.watch(path: Path) -> ControlFolder {
     seen: Map(),
     last_used: Map(),
     waits: Map(),
+    writes: Map(),
   }
 
-  for file in ControlFile.all { folder.note_progress(file, :finished) }
+  for file in ControlFile.all { folder.note_finished(file) }
   folder
 }
 
@@ -96,7 +102,7 @@ pub fn ControlFolder.saves_until(edit self, deadline: MonotonicTime) -> List<Sav
   loop {
     time_left = deadline - glance - Clock.monotonic()
     if time_left <= 0s or tasks.is_canceled() { break }
-    _ = @note_changes(time_left)
+    @follow_changes(time_left)
   }
 
   // This finds the saves that were made while the program was suspended or running late.
@@ -117,11 +123,27 @@ pub fn ControlFolder.saves_until(edit self, deadline: MonotonicTime) -> List<Sav
   saves
 }
 
+// Waits up to `limit` for some changes. A write with no close may only be a touch, and a look soon
+// after it keeps a later change, which Linux may not report, from being taken for that write.
+fn ControlFolder.follow_changes(edit self, limit: Duration) {
+  unclosed = ControlFile.all.filter(file => @unread.get(file) is some(:writing))
+  changed = @note_changes(if unclosed.is_empty() { limit } else { min(limit, look_interval) })
+  if not changed.is_empty() { return }
+  for file in unclosed {
+    _ = @look_for_change(file)
+    if not @has_changed(file) { @waits.get_or_insert(file, :idle).note_no_change() }
+  }
+}
+
 // Returns whether to log that the file is waiting. An event alone, as from touch, is no change.
 fn ControlFolder.pass_over(edit self, file: ControlFile, now: MonotonicTime) -> Bool {
   if not @unread.has(file) { return false }
-  has_changed = @seen.get(file) != @last_used.get(file)
+  has_changed = @has_changed(file)
   @waits.get_or_insert(file, :idle).pass_over(has_changed, now)
+}
+
+fn ControlFolder.has_changed(self, file: ControlFile) -> Bool {
+  @seen.get(file) != @last_used.get(file)
 }
 
 // Reads the files whose saves have finished.
@@ -212,12 +234,19 @@ fn ControlFolder.is_gone(self) -> Bool {
 // Returns whether the file differs from the last look. A save through a hard link, or from another
 // machine, causes no event, so this is the only sign of it.
 fn ControlFolder.look_for_change(edit self, file: ControlFile) -> Bool {
-  contents = Contents.read(read_regular_file(@path_of(file))) catch error { :unreadable(error) }
+  path = @path_of(file)
+  stat = io.stat_no_follow(path) catch _ { none }  // The read fails too, and gives the reason.
+  contents = Contents.read(read_regular_file(path)) catch error { :unreadable(error) }
+
+  edit file_writes = @writes.get_or_insert(file, Writes.new())
+  if stat is some(found) { file_writes.note_stat(found) }
+  if contents is :read(bytes) { file_writes.note_bytes(bytes) }
+  is_half_saved = contents is :read(_) and file_writes.is_half_saved
 
   if @seen.get(file) == contents { return false }
   @seen[file] = contents
-  if @unread.get(file) is none | some(:unreported(_)) {
-    @note_progress(file, :unreported(Clock.monotonic()))
+  if @unread.get(file) is not some(:finished) {
+    @note_progress(file, if is_half_saved { :writing } else { :unreported(Clock.monotonic()) })
   }
 
   true
@@ -230,16 +259,18 @@ fn ControlFolder.note_changes(edit self, limit: Duration) -> Set<ControlFile> {
     match change.kind {
       :closed_after_write | :moved_here | :created | :moved_away | :removed => {
         file = file_named(change.name) else continue
-        @note_progress(file, :finished)
+        @note_finished(file)
         changed.add(file)
       }
       :written => {
         file = file_named(change.name) else continue
+        follows_change = @unread.get(file) is some(:finished | :unreported(_))
+        @writes.get_or_insert(file, Writes.new()).note_write(follows_change)
         @note_progress(file, :writing)
         changed.add(file)
       }
       :events_lost => {
-        for file in ControlFile.all { @note_progress(file, :finished) }
+        for file in ControlFile.all { @note_finished(file) }
         changed.extend(ControlFile.all)
       }
       :watch_ended => fail io.error(@path, :missing)
@@ -265,6 +296,11 @@ fn ControlFolder.next_changes(self) -> List<Change> {
       return changes
     }
   }
+}
+
+fn ControlFolder.note_finished(edit self, file: ControlFile) {
+  @note_progress(file, :finished)
+  @writes.get_or_insert(file, Writes.new()).note_close()
 }
 
 fn ControlFolder.note_progress(edit self, file: ControlFile, progress: Progress) {

@@ -571,6 +571,44 @@ test "after a touch, a file that becomes unreadable is rejected" {
   expect warnings() == [`warn: rejected file=mode reason="access is denied"`]
 }
 
+// The fake would report a real write, and `save_unreported` leaves the file's time as it was.
+fn save_mode_by_link(text: Str) {
+  save_unreported("control/mode", text)
+  user = replace(edit Fs.user, 2000)
+  now = system.FileTime.of(Clock.now())
+  file_details.set_times("control/mode", now, now)
+  Fs.user = user
+}
+
+test "a touch doesn't hold up a save that's made while the file is unreadable" {
+  hide_writers()
+  fire_while(() => {
+    deny_mode(true)
+    touch_mode()
+    _ = tasks.sleep(2s)
+    save_mode_by_link("manual 20")
+    deny_mode(false)
+  })
+
+  expect column("output").ends_with(" 20")
+}
+
+test "a save that's touched before it can be applied looks unfinished, until the next one" {
+  hide_writers()
+  fire_at(10, 150s, "control", () => {
+    deny_mode(true)
+    save_mode_by_link("manual 20")
+    touch_mode()
+    _ = tasks.sleep(2s)
+    deny_mode(false)
+    _ = tasks.sleep(4s)
+    expect last_mode_line() == mode_waits
+    save_mode_by_link("manual 0")
+  })
+
+  expect column("output").ends_with(" 0 0") and not column("output").contains("15")
+}
+
 type Stir =
   | touch
   | save_by_link(Whole)
@@ -589,8 +627,10 @@ test "whatever came before, another user's file is followed once it's whole and 
 ) {
   hide_writers()
   fire_at(10, 500s, "control", () => {
-    var power = 10, is_denied = false
+    var power = 10, in_force = 10, is_denied = false
     for stir in stirs {
+      // No program could tell this touch from half of a save. The test above has that case.
+      if stir is :touch and power != in_force { continue }
       if stir is :save_by_name(_) | :save_slowly(_, _) { is_denied = false }
       if stir is :deny(now_denied) { is_denied = now_denied }
       if stir is :save_by_link(saved) | :save_by_name(saved) | :save_slowly(saved, _) {
@@ -600,7 +640,7 @@ test "whatever came before, another user's file is followed once it's whole and 
       deny_mode(is_denied)
       match stir {
         :touch => touch_mode()
-        :save_by_link(_) => save_unreported("control/mode", "manual {power}")
+        :save_by_link(_) => save_mode_by_link("manual {power}")
         :save_by_name(_) => rewrite("control/mode", "manual {power}")
         :save_slowly(_, is_denied_meanwhile) => {
           file = io.open_to_write("control/mode")
@@ -618,6 +658,7 @@ test "whatever came before, another user's file is followed once it's whole and 
       }
 
       _ = tasks.sleep(3s)
+      if not is_denied { in_force = power }
       expect last_mode_line()
         == if is_denied {
           `warn: rejected file=mode reason="access is denied"`
@@ -628,6 +669,20 @@ test "whatever came before, another user's file is followed once it's whole and 
   })
 
   expect not Log.lines.has("info: applied file=mode mode=manual power=1.00")
+}
+
+test "half a save that's seen before it's reported isn't applied once it's readable again" {
+  hide_writers()
+  fire_while(() => {
+    save_unreported("control/mode", "manual 2")
+    Watch.after(600ms, :written, "control/mode")
+    for is_denied in [false, true, false] {
+      deny_mode(is_denied)
+      _ = tasks.sleep(1s)
+    }
+  })
+
+  expect column("output") == "5 10 10 10 10 10 10 10 10 10"
 }
 
 test "with slow ticks, a touch neither holds up a later save nor starts its wait" {

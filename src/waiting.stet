@@ -29,6 +29,13 @@ pub fn Wait.note_save(edit self, is_finished: Bool, now: MonotonicTime) {
   self = :saved(since, if is_finished { now } else { none })
 }
 
+// Notes that the writes so far have changed nothing, so a later save gets its whole second.
+pub fn Wait.note_no_change(edit self) {
+  claim if old self is :held_up(_) | :logged { self == old self }
+
+  if self is :saved(_, _) { self = :idle }
+}
+
 // Notes that a tick couldn't apply the file, and returns whether to log that.
 pub fn Wait.pass_over(edit self, has_changed: Bool, now: MonotonicTime) -> Bool {
   claim result == match old self {
