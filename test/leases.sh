@@ -52,3 +52,39 @@ end_lease
 await 'applied file=mode mode=manual power=20.00'
 expect_count 1 waiting
 expect_absent rejected
+
+# However a lease comes to be on either file, the ticks go on and the other file is applied. The
+# leased one is logged as waiting just if it has changed, and is applied once it's closed.
+for file in mode setpoint; do
+  for way in renamed rewritten linked unchanged from_the_start; do
+    kill "$kiln"
+    expect_exit 143
+    echo 'hold 9h' > control/setpoint
+    echo 'manual 100' > control/mode
+    ln -f "control/$file" library
+    case $file in
+      mode) text='manual 30' other=setpoint ;;
+      setpoint) text='hold 10h' other=mode ;;
+    esac
+
+    [ "$way" = from_the_start ] || start
+    waits=1
+    case $way in
+      renamed) take_lease draft "$text" "control/$file" ;;
+      rewritten) take_lease "control/$file" "$text" ;;
+      linked) take_lease library "$text" ;;
+      unchanged) take_lease "control/$file"; waits=0 ;;
+      from_the_start) take_lease "control/$file"; start ;;
+    esac
+
+    if [ "$waits" = 1 ]; then await "warn: waiting file=$file"; else sleep 1.5; fi
+    await_two_more_ticks
+    touch "control/$other"
+    await "applied file=$other"
+    expect_count "$([ "$way" = from_the_start ] && echo 0 || echo 1)" "applied file=$file"
+    end_lease
+    await "applied file=$file"
+    expect_count "$waits" waiting
+    expect_absent rejected
+  done
+done
