@@ -61,6 +61,8 @@ A file that's still open for writing isn't applied until it's closed. If that, o
 
     warn: waiting file=mode reason="it's open for writing, or keeps being saved"
 
+A file waits in the same way while another program has a write lease on it, as a file server may. The ticks go on, and so do saves to the other file.
+
 A file that can't be read is rejected, and is applied once it can be, whether the trouble is its own permissions or a folder's. The program only ends over its folder if that's removed or moved, or is unreadable at the start.
 
 Linux can only tell whether a file is open if it's your own, on a local disk. With any other file, touching it or renaming it into place while it's half written applies that half. So does a pause of a second in a save from another machine. And if `touch -cm` follows a save that hasn't been applied yet, or comes less than a tenth of a second before one through a hard link, the file looks unfinished until it's saved again.
@@ -155,6 +157,7 @@ These hold for any gains, temperatures, modes and schedules. Two jobs are only t
 
 - Noticing a file that's saved, moved, linked or removed in time for the next tick, and waiting for one that's half written. These are tested on a fake disk and with real files, but a network disk not at all. Another user's real files are only tested when root runs the tests.
 - Logging `waiting` after a second, once, and only for a file that has changed.
+- That the ticks go on while a file is leased.
 - Stopping when the control folder is gone, or the log can't be written, and going on whatever happens to the permissions.
 - That the log shows each number which the controller worked out under the right name, and each rejection's line and reason.
 - The summary's figures, the cone that's logged, and that a summary is logged when the program stops.

@@ -9,7 +9,8 @@ import ./firing { ControlFile }
 import ./waiting { Wait }
 import ./writes { Writes }
 
-// A save that's `held_up` can't be read yet, and has waited for long enough to say so.
+// A file that's `held_up` can't be read yet. It's only returned as a save once it has waited for
+// long enough to say so.
 pub type Contents = read(List<u8>) | unreadable(io.Error) | held_up
 pub data Save { file: ControlFile, contents: Contents }
 
@@ -22,6 +23,8 @@ pub type ControlFolder {
   unread: Map<ControlFile, Progress>,
   // What each file held at the last look, which may have been half of a save.
   seen: Map<ControlFile, Contents>,
+  // Each file's size, time and identity at that look.
+  stats: Map<ControlFile, io.Stat?>,
   // What each file held when it was last applied or rejected.
   last_used: Map<ControlFile, Contents>,
   waits: Map<ControlFile, Wait>,
@@ -55,6 +58,7 @@ pub fn ControlFolder.watch(path: Path) -> ControlFolder {
     watched,
     unread: Map(),
     seen: Map(),
+    stats: Map(),
     last_used: Map(),
     waits: Map(),
     writes: Map(),
@@ -162,10 +166,11 @@ fn ControlFolder.read_saves(edit self) -> List<Save> {
   saves
 }
 
-// Returns none if the file hasn't changed, or is still being written.
+// Returns none if the file hasn't changed, is still being written, or is leased.
 fn ControlFolder.read(self, file: ControlFile) -> Save? {
   progress = try @unread.get(file)
   bytes = read_finished(@path_of(file), progress) catch error {
+    if error.reason is :busy { return none }
     return Save { file, contents: :unreadable(error) }
   }
 
@@ -183,11 +188,11 @@ fn read_finished(path: Path, progress: Progress) -> List<u8>? {
   claim before read_regular_file(file) { io.is_open_for_writing(file) called }
   claim after read_regular_file(file) returned _ { io.is_open_for_writing(file) called }
 
-  if is_being_written(io.is_open_for_writing(path), progress) { return none }
+  if is_being_written(at_once(() => io.is_open_for_writing(path)), progress) { return none }
   bytes = read_regular_file(path)
 
   // A writer that came during the read may not have caused an event yet.
-  if is_being_written(io.is_open_for_writing(path), progress) { return none }
+  if is_being_written(at_once(() => io.is_open_for_writing(path)), progress) { return none }
   bytes
 }
 
@@ -195,8 +200,12 @@ fn read_finished(path: Path, progress: Progress) -> List<u8>? {
 // `io.Folder` would do that too, but can't be opened on every folder whose files can be read.
 fn read_regular_file(path: Path) -> List<u8> {
   if io.stat_no_follow(path)?.kind == :link { fail io.error(path, :link) }
-  file_details.open_regular_file(path).read_all(max_file_bytes)
+  at_once(() => file_details.open_regular_file(path)).read_all(max_file_bytes)
 }
+
+// Opening a file waits while another program has a write lease on it. With no time to wait, it
+// fails with `busy` instead.
+fn at_once<T>(open: fn() -> T fails io.Error) -> T { tasks.limit_waits(0s, open) }
 
 // Its progress only decides if Linux can't say whether the file is open. A reported close may be
 // another program's, a file can be renamed while it's open, and one can be changed without a close.
@@ -236,7 +245,13 @@ fn ControlFolder.is_gone(self) -> Bool {
 fn ControlFolder.look_for_change(edit self, file: ControlFile) -> Bool {
   path = @path_of(file)
   stat = io.stat_no_follow(path) catch _ { none }  // The read fails too, and gives the reason.
-  contents = Contents.read(read_regular_file(path)) catch error { :unreadable(error) }
+  contents = Contents.read(read_regular_file(path)) catch error {
+    if error.reason is :busy { :held_up } else { :unreadable(error) }
+  }
+
+  // A lease hides the bytes, and is no change by itself.
+  if contents is :held_up and @stats.get(file) == some(stat) { return false }
+  @stats[file] = stat
 
   edit file_writes = @writes.get_or_insert(file, Writes.new())
   if stat is some(found) { file_writes.note_stat(found) }
