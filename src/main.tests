@@ -69,6 +69,39 @@ test "with typos in both files, the kiln stays off and the log says why" with sc
   })
 }
 
+// Returns the warning for a file's contents, from its line on.
+fn warning_for(file: Str, contents: [u8]) -> Text {
+  var log = ""
+  with_files("hold 1h", "auto", () => {
+    write_file("control/{file}", contents)
+    log = run_command("control --duration 10s").stderr
+  })
+
+  expect not log.contains("applied file={file}")
+  log.lines().filter_map(line => line.strip_prefix("warn: rejected file={file} ")).join("\n")
+}
+
+test "a rejection's reason shows the form that was meant" with scenarios {
+  (file, text, shown): (Str, Str, Str) = each(
+    ("setpoint", "hold 15m within 5", "only a soak takes 'within'"),
+    ("setpoint", "ramp to cone 6", "'ramp to cone 6 at 60/h'"),
+    ("setpoint", "saok 15m", "'soak 15m'"),
+    ("mode", "auto 60", "'auto up to 60'"),
+    ("mode", "auto upto 60", "'auto up to 60'"),
+  )
+
+  expect warning_for(file, text).cut_text(" reason=").1 is some(reason)
+    and reason.contains(shown)
+    and not reason.contains("time")
+}
+
+test "a Latin-1 byte in a comment is rejected with its line" with scenarios {
+  end = each("\n", "\r\n", "\r")
+  steps = concat(["ramp to 100 at 60/h{end}hold 1h # dry at 100", [0xb0], "C{end}"])
+  expect warning_for("setpoint", steps)
+    == "line=2 text=\"hold 1h # dry at 100\u{fffd}C\" reason=\"it isn't UTF-8 text\""
+}
+
 test "ticks keep to the speed, until a signal stops them" with scenarios {
   (signal, exit_code): (unix.SignalKind, Int) = each((:term, 143), (:int, 130), (:hup, 129))
   with_files("hold 1h", "auto", () => {
