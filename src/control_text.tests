@@ -38,3 +38,18 @@ test "every line is found, however each of them ends" (lines: List<(Bool, Ending
   expected.push(Line { number: lines.size + 1, text: "end" })
   expect instructions("{text}end") == expected
 }
+
+type HighByte = u8 where it >= 0x80
+
+test "a file that isn't UTF-8 is rejected at the first line that isn't" (
+  good_lines: List<Ending>,
+  byte: HighByte,
+  ending: Ending,
+) {
+  start = good_lines.map(end => "step # 100 °C{end.text}").join("")
+  bad_line = concat([each("", "step ", "# "), [byte], ending.text])
+  contents = concat([each("", "\u{feff}"), start, bad_line, bad_line])
+  expect instructions(contents) fails Rejection(rejection)
+    and rejection.problem == :not_utf8
+    and rejection.line?.number == good_lines.size + 1
+}

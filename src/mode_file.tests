@@ -51,3 +51,14 @@ test "a file with two modes is rejected at the second" {
     line: some(Line { number: 3, .. }),
   }
 }
+
+test "any kind of mode that isn't recognized is shown an example of its kind" (mode: Mode) {
+  example = match mode {
+    :manual(_) => "manual 40"
+    :automatic(none) => "auto"
+    :automatic(some(_)) => "auto up to 60"
+  }
+
+  expect parse(example[1..]) fails Rejection(rejection)
+    and rejection.problem.message.contains("'{example}'")
+}

@@ -93,3 +93,30 @@ test "a hold with a slip in its unit is rejected, unless that makes another real
   if ["s", "m", "h", "hr", "d", "w", "y"].has(unit) { return }
   expect problem_with(each("hold {count}{unit}", "hold 1h {count} {unit}")) == :bad_hold
 }
+
+// The match has to cover every kind of step, so a new kind needs an example too.
+fn example_of(step: Step) -> Str {
+  match step {
+    :ramp(_, _) => "ramp to 600 at 150/h"
+    :cone_ramp(_, _) => "ramp to cone 6 at 60/h"
+    :jump(_) => "jump to 500"
+    :hold(_) => "hold 30m"
+    :soak(_, band) => if band == 5 { "soak 15m" } else { "soak 15m within 2" }
+  }
+}
+
+test "any kind of step that isn't recognized is shown an example of its kind" (step: Step) {
+  example = example_of(step)
+  expect parse(example) is [parsed] and example_of(parsed) == example
+  expect problem_with(example[1..]) is some(problem) and problem.message.contains("'{example}'")
+}
+
+test "a band on a step that takes none is shown a soak, and no good part is blamed" (
+  step: Step,
+  band: Band,
+) {
+  if step is :soak(_, _) { return }
+  expect problem_with("{example_of(step)} within {band}") is some(problem)
+    and problem.message.contains("'soak 15m within 2'")
+    and not problem.message.contains("has to be")
+}
