@@ -40,6 +40,8 @@ None.
 - A new firing begins whenever an edit sends a schedule that has ended or is cooling off back to step 1, by README.md's rule 2 or its rule 4. The first valid schedule doesn't begin one, however late it comes, and nor does sending any other running schedule back.
 - A new firing's peak starts at the load's temperature then. The `time` of a `finished`, `tick` or `stopped` line still counts from the program's start.
 - One wrong line rejects the whole file. So does being empty, over 10 MB, missing, unreadable, a symbolic link or anything else but a regular file.
+- A file that isn't UTF-8 is rejected at the first line that isn't, even for a byte in a comment. The warning shows that whole line, with � for the byte.
+- A step or a mode that isn't recognized is shown an example of every form.
 - A hold or a soak has to be whole seconds, and can't be written in a smaller unit.
 - Lines may end in LF, CR LF or CR. Words may be in either case, `automatic` means `auto`, and a power or a cap may have two decimals and a `%`.
 - A save counts once no program has the file open for writing. A file that's being saved again just as a tick reads it waits for the next tick.

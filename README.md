@@ -18,7 +18,7 @@ The log goes to standard error, with temperatures in °C and power in percent. T
 
     info: applied file=mode mode=manual power=40.00
     info: tick time=0:01:10 mode=manual step=1 setpoint=21.2 load=20.1 walls=20.0 elements=22.7 output=10.65
-    warn: rejected file=mode line=1 text="atuo" reason="expected 'auto', or a power as in 'manual 40'"
+    warn: rejected file=mode line=1 text="atuo" reason="expected a mode such as 'auto', 'auto up to 60' or 'manual 40'"
 
 Ctrl-C stops it. To see the whole of the example's bisque firing in a few seconds:
 

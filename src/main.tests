@@ -416,7 +416,7 @@ test "a wrong cap is rejected with its line, and the old cap stays" with scenari
     ("auto up to 60.125", bad_cap),
     ("auto up to 6o", bad_cap),
     ("auto up to 60 70", bad_cap),
-    ("auto 60", "expected 'auto', or a power as in 'manual 40'"),
+    ("auto 60", "expected a mode such as 'auto', 'auto up to 60' or 'manual 40'"),
     ("manual 40 up to 60", "only 'auto' can have a cap, as in 'auto up to 60'"),
   )
 

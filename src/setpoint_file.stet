@@ -15,6 +15,7 @@ pub fn parse(contents: [u8]) -> List<Step> {
 fn parse_step(line: Line) -> Step {
   words = line.words()
   match words {
+    ["ramp", "to", "cone", "at", _] => fail line.rejection(:unknown_cone)
     ["ramp", "to", target, "at", rate] => :ramp(
       parse_degrees(target) else fail line.rejection(:bad_target),
       parse_rate(rate) else fail line.rejection(:bad_rate),
@@ -24,6 +25,7 @@ fn parse_step(line: Line) -> Step {
       parse_rate(rate) else fail line.rejection(:bad_rate),
     )
     ["jump", "to", target] => :jump(parse_degrees(target) else fail line.rejection(:bad_target))
+    ["hold", ..] if words.has("within") => fail line.rejection(:hold_band)
     ["hold", ..] => :hold(parse_seconds(words[1..].join(" ")) else fail line.rejection(:bad_hold))
     ["soak", ..] => parse_soak(line, words[1..])
     else => fail line.rejection(:unknown_step)

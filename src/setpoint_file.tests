@@ -48,6 +48,7 @@ test problem_with {
   "600"                             => :unknown_step
   "ramp to cone 6"                  => :unknown_step
   "jump to cone 6"                  => :unknown_step
+  "ramp to cone at 60/h"            => :unknown_cone
   "ramp to cone 11 at 60/h"         => :unknown_cone
   "ramp to cone 006 at 60/h"        => :unknown_cone
   "ramp to cone 023 at 60/h"        => :unknown_cone
@@ -69,7 +70,7 @@ test problem_with {
   "hold 0.5s"                       => :bad_hold
   "hold -5m"                        => :bad_hold
   "hold 99999999999999999999h"      => :bad_hold
-  "hold 15m within 5"               => :bad_hold
+  "hold 15m within 5"               => :hold_band
   "soak"                            => :bad_hold
   "soak 15"                         => :bad_hold
   "soak 15ms"                       => :bad_hold

@@ -18,6 +18,11 @@ grep -q 'applied file=setpoint steps=200000 step=1' log
 "$PROGRAM" control --speed 10000 --duration 10s 2> log
 grep -q 'applied file=setpoint steps=1 step=1' log
 
+# So does this, whose last line has a Latin-1 byte.
+{ head -c 9999990 /dev/zero | tr '\0' '\r'; printf '# 100 \260C\n'; } > control/setpoint
+"$PROGRAM" control --speed 10000 --duration 10s 2> log
+grep -q 'rejected file=setpoint line=9999991 .*UTF-8' log
+
 # So do these, which are all soaks and all cone ramps.
 yes 'soak 1s' | head -n 1250000 > control/setpoint
 "$PROGRAM" control --speed 10000 --duration 1m 2> log
