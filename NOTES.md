@@ -49,7 +49,7 @@ None.
 - When a changed file has been held up for one real second, the next tick logs `warn: waiting`, unless it can apply or reject the file. The second counts from the save, so with slow ticks, a finished save that another program opens just before the tick is logged too. It's logged once, until the file is next applied or rejected. A file counts as changed once a tick finds that its bytes aren't those that were last applied or rejected, so touching an open file, or saving the same text to it, logs nothing.
 - A file with another program's write lease on it waits like one that's open for writing. Its bytes can't be read, so it counts as changed if its size, its time or its identity has changed, even by a touch. Each tick asks for the lease back.
 - Where Linux won't say whether a file is open, a save counts once anyone closes the file or renames it into place. Rule 6 can't be kept in full there, and README.md gives the limits.
-- A change that Linux doesn't report, as through a hard link or from another machine, counts as a save too. So does becoming readable or unreadable. If Linux won't say whether that file is open, it first has to be still for a second. An earlier touch makes no difference, and half of a reported save stays unfinished through any change of permissions.
+- A change that Linux doesn't report, as through a hard link or from another machine, counts as a save too. So does becoming readable or unreadable. If Linux won't say whether that file is open, it first has to be still for a second, counted from when the program finds the change. An earlier touch doesn't hold it up, and half of a reported save stays unfinished through any change of permissions.
 - At the start, and if Linux drops file events, both files count as saved. After many thousands of other changes in the folder during a suspend, a save can be a tick late, or be logged twice.
 - Ticks come at most about 1,000 times a second, whatever the speed. Time that's lost to that, or to a suspend, isn't made up.
 - `--duration` is rounded up to a whole tick, and ends the program with 0. A wrong option ends it with 2, and a control folder that's missing, or unreadable at the start, with 1. So does one that its path no longer leads to, as when it's removed, moved or swapped for another.

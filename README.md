@@ -63,7 +63,7 @@ A file that's still open for writing isn't applied until it's closed. If that, o
 
 A file waits in the same way while another program has a write lease on it, as a file server may. The ticks go on, and so do saves to the other file.
 
-A file that can't be read is rejected, and is applied once it can be, whether the trouble is its own permissions or a folder's. The program only ends over its folder if that's removed or moved, or is unreadable at the start.
+A file that can't be read is rejected, and is applied once it can be, whether the trouble is its own permissions or a folder's. The program only ends over its folder if that's removed or moved, or is missing or unreadable at the start.
 
 Linux can only tell whether a file is open if it's your own, on a local disk. With any other file, touching it or renaming it into place while it's half written applies that half. So does a pause of a second in a save from another machine. And if `touch -cm` follows a save that hasn't been applied yet, or comes less than a tenth of a second before one through a hard link, the file looks unfinished until it's saved again.
 
