@@ -75,7 +75,7 @@ start $as_user
 # Linux reports this touch as a write with no close, and a save through the link not at all.
 touch -cm control/mode
 await_two_more_ticks
-echo 'manual 0' > library
+echo 'manual  0' 1<> library  # One write, so that no look finds it empty and starts a longer wait.
 await 'applied file=mode mode=manual power=0.00'
 
 touch -cm control/mode
