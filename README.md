@@ -94,7 +94,7 @@ The *heatwork* is the temperature at which a steady 60/h ramp would have done as
 
 A firing lasts until the program stops, or until an edit sends an ended schedule back to step 1. After such an edit the ware is new, so the heatwork and the summary's figures start afresh. The kiln, the controller and the ticks' clock carry on.
 
-A schedule is *cooling off* when it has a move (a ramp, a cone ramp or a jump), only holds and soaks are left to run, and the setpoint is 50 °C or less. For every rule on edits and new firings, it then counts as ended, and no longer as running. Its holds and soaks still run and are logged, and a save that changes no finished step still keeps its place. So you can add `hold 24h` to the firing above, and save a new schedule while it cools. Any other running schedule keeps its ware when it's replaced, heatwork and all.
+A schedule is *cooling off* when it has a move (a ramp, a cone ramp or a jump), only holds and soaks are left to run, and the setpoint is 50 °C or less. That goes by the setpoint alone, however hot the load is, and even if the schedule was never hotter. For every rule on edits and new firings, it then counts as ended, and no longer as running. Its holds and soaks still run and are logged, and a save that changes no finished step still keeps its place. So you can add `hold 24h` to the firing above, and save a new schedule while it cools. Any other running schedule keeps its ware when it's replaced, heatwork and all.
 
 A new firing keeps the controller's integral term, which can still be about 90% after a glaze firing. So a low target in a warm kiln can be overshot, such as 95 °C by 15 °C. To clear the term, save `manual 0`, wait until a tick shows `mode=manual` and `output=0.00`, and then save `auto` again.
 
