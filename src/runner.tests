@@ -1,69 +1,10 @@
 // These tests edit the files on a fake disk while a firing runs. A tick comes every second.
-import clock { FakeRandom }
 import file_details
 import io
 import sim
-import system { Disks, FakeDisk, FakeLog }
-import unix { FakeWatch, FileInfo }
+import unix { FileInfo }
 
-fn control_disk() -> FakeDisk {
-  var disk = FakeDisk.new()
-  disk.files["control/setpoint"] = copy "jump to 100".bytes
-  disk.files["control/mode"] = copy "manual 10".bytes
-  disk
-}
-
-with Fs, Disk, Disks, FileInfo, FileControl = control_disk(),
-  Watch = FakeWatch.new(),
-  Random = FakeRandom.new(),
-  Log = FakeLog.new()
-
-// Turns each record into a line, since a recorded call can't keep a record.
-data AsLines {}
-
-AsLines is Log {
-  forward line, is_enabled
-  fn record(self, record: system.LogRecord) { Log.line(record.text()) }
-}
-
-// Runs ten ticks. The operator starts halfway between the third and the fourth.
-fn fire_while(operator: concurrent fn() fails io.Error) { fire_in("control", operator) }
-
-fn fire_in(folder: Path, operator: concurrent fn() fails io.Error) {
-  fire_at(10, 100s, folder, operator)
-}
-
-fn fire_at(
-  speed: Speed,
-  duration: Duration,
-  folder: Path,
-  operator: concurrent fn() fails io.Error,
-) {
-  with Log = AsLines {} {
-    _ = tasks.all(
-      () => run(folder, pid.default_tuning, speed, duration),
-      () => {
-        _ = tasks.sleep(3.5s)
-        operator()
-      },
-    )
-  }
-}
-
-// Returns the value that a field had at each tick.
-fn column(name: Str) -> Text {
-  Log.lines
-    .filter(line => line.starts_with("info: tick"))
-    .filter_map(
-      line => line.words().first_where(word => word.starts_with("{name}=")).map(w => copy w)
-    )
-    .map(field => field.trim_prefix("{name}=").without_trailing_zeros())
-    .join(" ")
-}
-
-fn warnings() -> List<Text> { Log.lines.filter(line => line.starts_with("warn:")) }
-
-const mode_waits = `warn: waiting file=mode reason="it's open for writing, or keeps being saved"`
+with runner
 
 test "a save is applied at the next tick, and is logged before the output that it causes" {
   fire_while(() => io.save("control/mode", "manual 22"))
@@ -110,45 +51,14 @@ test "a typo is logged once and changes nothing, and the mended file is applied"
     and only.starts_with(`warn: rejected file=mode line=1 text="manual 4o"`)
 }
 
-// Linux doesn't say who has a file open if it's another user's.
-fn hide_writers() {
-  for name in ["setpoint", "mode"] {
-    file_details.chown("control/{name}", 2000, none)
-    file_details.chmod("control/{name}", 0o666)
-  }
-
-  Fs.user = 1000
-  expect io.is_open_for_writing("control/mode") is none
-}
-
 test "a file that's being written isn't applied until it's closed" {
   if each(false, true) { hide_writers() }
-  fire_while(() => {
-    file = io.open_to_write("control/mode")
-    file.resize(0)
-    _ = tasks.sleep(1s)
-    file.add("manual 2")
-    _ = tasks.sleep(2s)
-    file.add("5")
-    file.close()  // The fake reports no close for a file that's only dropped.
-  })
-
+  fire_while(() => write_slowly("control/mode", empty_for: 1s, () => {}))
   expect column("output") == "5 10 10 10 10 10 15 20 25 25" and warnings() == [mode_waits]
 }
 
-// Opens a file, writes "manual 2" and finishes it as "manual 25" two ticks later.
-fn write_slowly(path: Path, meanwhile: fn() fails io.Error) {
-  file = io.open_to_write(path)
-  file.resize(0)
-  file.add("manual 2")
-  meanwhile()
-  _ = tasks.sleep(2s)
-  file.add("5")
-  file.close()
-}
-
 test "half a file isn't applied when another program closes it, as touch does" {
-  fire_while(() => write_slowly("control/mode", () => io.open_to_write("control/mode").close()))
+  fire_while(() => write_slowly("control/mode", () => touch_mode()))
   expect column("output") == "5 10 10 10 10 15 20 25 25 25" and warnings() == [mode_waits]
 }
 
@@ -159,7 +69,7 @@ test "half a file isn't applied when it's renamed into place while it's open" {
 }
 
 test "half a file isn't applied when the system loses events" {
-  fire_while(() => write_slowly("control/mode", () => Watch.emit(-1, :events_lost, false, 0, [])))
+  fire_while(() => write_slowly("control/mode", () => lose_events()))
   expect column("output") == "5 10 10 10 10 15 20 25 25 25" and warnings() == [mode_waits]
 }
 
@@ -190,13 +100,11 @@ test "a save that begins just as the last one is read isn't applied by half" {
   sim.set_max_delay(0ms)  // The write has to fall between two calls of one tick.
   hide_writers()
   fire_while(() => {
-    file = io.open_to_write("control/mode")  // A save would make the file this user's again.
-    file.write_at(0, "manual 20")
-    file.close()
+    rewrite("control/mode", "manual 20")  // Replacing the file would make it this user's again.
 
     // This write isn't reported until after the fourth tick has read the file.
-    Fs.files["control/mode"] = copy "manual 2".bytes
-    Watch.after(500500us, :written, "control/mode")
+    save_unreported("control/mode", "manual 2")
+    Watch.after(just_after_read, :written, "control/mode")
     _ = tasks.sleep(2s)
     io.save("control/mode", "manual 25")
   })
@@ -211,14 +119,14 @@ test "a save that begins and ends during one read isn't applied by half" {
     io.save("control/mode", "manual 20")
 
     // The fourth tick reads half of the next save, and finds no writer before or after.
-    Fs.files["control/mode"] = copy "manual 2".bytes
+    save_unreported("control/mode", "manual 2")
     Watch.after(
-      500500us,
+      just_after_read,
       if are_events_lost { :events_lost } else { :closed_after_write },
       "control/mode",
     )
     _ = tasks.sleep(600ms)
-    Fs.files["control/mode"] = copy "manual 25".bytes
+    save_unreported("control/mode", "manual 25")
   })
 
   expect column("output") == "5 10 10 10 15 20 25 25 25 25"
@@ -229,14 +137,9 @@ test "a quick save isn't applied by half, wherever it falls in a tick's reading"
   if each(false, true) { hide_writers() }
   start = 1ms * each(495..505)
   fire_while(() => {
-    io.open_to_write("control/mode").close()  // This makes the fourth tick read the file.
+    touch_mode()  // This makes the fourth tick read the file.
     _ = tasks.sleep(start)
-    file = io.open_to_write("control/mode")
-    file.resize(0)
-    file.add("manual 2")
-    _ = tasks.sleep(1ms)
-    file.add("5")
-    file.close()
+    write_slowly("control/mode", pause: 1ms, () => {})
   })
 
   expect ["5 10 10 15 20 25 25 25 25 25", "5 10 10 10 15 20 25 25 25 25"].has(column("output"))
@@ -246,7 +149,7 @@ test "a quick save isn't applied by half, wherever it falls in a tick's reading"
 test "a save isn't lost if a change with no close follows it, as from touch -cm" {
   fire_while(() => {
     io.save("control/mode", "manual 20")
-    Watch.after(100ms, :written, "control/mode")
+    touch_mode_with_no_close(100ms)
   })
 
   expect column("output") == "5 10 10 15 20 20 20 20 20 20"
@@ -305,21 +208,18 @@ test "the kiln stays off until it has a mode file" {
 
 test "both files are read again if the system loses events" {
   fire_while(() => {
-    Fs.files["control/mode"] = copy "manual 0".bytes
-    Fs.files["control/setpoint"] = copy "jump to 50".bytes
-    Watch.emit(-1, :events_lost, false, 0, [])
+    save_unreported("control/mode", "manual 0")
+    save_unreported("control/setpoint", "jump to 50")
+    lose_events()
   })
 
   expect column("output") == "5 10 10 5 0 0 0 0 0 0"
   expect column("setpoint") == "100 100 100 50 50 50 50 50 50 50"
 }
 
-// Changes a file with no event, as a save through a hard link or from another machine does.
-fn save_unreported(path: Str, text: Str) { Fs.files[path] = copy text.bytes }
-
 type Way = replace | rewrite | unreported
-type Whole = Int where 10 <= it <= 12
-type Edits = List<(Way, Whole)?> where it.size <= 6
+
+type Edits = List<(Way, NearbyPower)?> where it.size <= 6
 
 test "however the files are saved, each tick follows them and logs each save once" (edits: Edits) {
   var power = 10, powers: List<Int> = [10, 10, 10], saves = 0
@@ -338,11 +238,7 @@ test "however the files are saved, each tick follows them and logs each save onc
         for (name, text) in [("mode", "manual {saved}"), ("setpoint", "jump to {saved}0")] {
           match way {
             :replace => io.save("control/{name}", text)
-            :rewrite => {
-              file = io.open_to_write("control/{name}")
-              file.write_at(0, text)
-              file.close()
-            }
+            :rewrite => rewrite("control/{name}", text)
             :unreported => save_unreported("control/{name}", text)
           }
         }
@@ -409,35 +305,9 @@ test "a save that couldn't be read is applied once it can be" {
   expect warnings() == [`warn: rejected file=mode reason="access is denied"`]
 }
 
-// Returns the number of the tick, from 1, that each line which begins this way was logged for.
-fn ticks_with(start: Str) -> List<Int> {
-  var found = List<Int>(), tick = 1
-  for line in Log.lines {
-    if line.starts_with(start) { found.push(tick) }
-    if line.starts_with("info: tick") { tick += 1 }
-  }
-
-  found
-}
-
-fn rewrite(path: Path, text: Str) {
-  file = io.open_to_write(path)
-  file.resize(0)
-  file.add(text)
-  file.close()
-}
-
-// Saves a file while another program has it open, and keeps it open for a while.
-fn save_held_open(path: Path, text: Str, time: Duration) {
-  holder = io.open_to_write(path)
-  rewrite(path, text)
-  _ = tasks.sleep(time)
-  holder.close()
-}
-
 test "a save that another program holds up is logged as waiting once, a real second later" {
   io.save("control/mode", "auto")
-  fire_at(100, 20m, "control", () => {
+  fire_while(speed: 100, duration: 20m, () => {
     holder = io.open_to_write("control/mode")
     _ = tasks.sleep(2050ms)
     rewrite("control/mode", "manual 0")
@@ -454,7 +324,7 @@ test "a save that another program holds up is logged as waiting once, a real sec
 }
 
 test "a wait of less than a second isn't logged, however many ticks it lasts" {
-  fire_at(200, 20m, "control", () => save_held_open("control/mode", "manual 0", 990ms))
+  fire_while(speed: 200, duration: 20m, () => save_held_open("control/mode", "manual 0", 990ms))
   expect warnings().is_empty() and ticks_with("info: applied file=mode") == [1, 90]
 }
 
@@ -463,9 +333,9 @@ test "a file that's open but unchanged isn't waiting, and a later save gets its 
   fire_while(() => {
     holder = io.open_to_write("control/mode")
     match stir {
-      "touch" => io.open_to_write("control/mode").close()
+      "touch" => touch_mode()
       "same text" => rewrite("control/mode", "manual 10")
-      "lost events" => Watch.emit(-1, :events_lost, false, 0, [])
+      "lost events" => lose_events()
       else => {}
     }
 
@@ -510,7 +380,7 @@ test "a file that keeps being saved is logged as waiting once, even if its old t
     () => for text in ["manual 20", "manual 10", "manual 30"] {
       // One save comes between the ticks, and another just as the next tick reads the file.
       rewrite("control/mode", text)
-      Watch.after(500500us, :closed_after_write, "control/mode")
+      Watch.after(just_after_read, :closed_after_write, "control/mode")
       _ = tasks.sleep(1s)
     }
   )
@@ -522,7 +392,7 @@ test "a file that keeps being saved is logged as waiting once, even if its old t
 test "with slow ticks, the first one that passes over a save says so if it has waited a second" {
   // The ticks come at 10s, 20s and 30s. An ordinary save comes first, and isn't held up.
   (pause, expected): (Duration, List<Int>) = each((4s, [1]), (6s, []))
-  fire_at(1, 30s, "control", () => {
+  fire_while(speed: 1, duration: 30s, () => {
     rewrite("control/mode", "manual 20")
     _ = tasks.sleep(pause)
     save_held_open("control/mode", "manual 30", 7s - pause)
@@ -534,18 +404,19 @@ test "with slow ticks, the first one that passes over a save says so if it has w
 test "the second that a save with no event has to be still for isn't logged as a wait" {
   hide_writers()
   speed: Speed = each(10, 100)
-  fire_at(speed, 10s * speed, "control", () => save_unreported("control/mode", "manual 20"))
+  fire_while(
+    speed: speed,
+    duration: 10s * speed,
+    () => save_unreported("control/mode", "manual 20"),
+  )
   expect warnings().is_empty() and ticks_with("info: applied file=mode").size == 2
 }
-
-// Linux reports `touch -cm` as a write, and no close comes after it.
-fn touch_mode() { Watch.after(0ms, :written, "control/mode") }
 
 test "after a touch, a save with no event is applied once it has been still for a second" {
   sim.set_max_delay(0ms)
   hide_writers()
   fire_while(() => {
-    touch_mode()
+    touch_mode_with_no_close()
     _ = tasks.sleep(3s)
     save_unreported("control/mode", "manual 0")
   })
@@ -553,17 +424,10 @@ test "after a touch, a save with no event is applied once it has been still for 
   expect column("output") == "5 10 10 10 10 10 10 5 0 0" and warnings().is_empty()
 }
 
-// Follows `hide_writers`. The fake only holds an owner to a file's mode, so this user stands in.
-fn deny_mode(is_denied: Bool) {
-  Fs.user = 2000
-  file_details.chmod("control/mode", if is_denied { 0o000 } else { 0o666 })
-  if not is_denied { Fs.user = 1000 }
-}
-
 test "after a touch, a file that becomes unreadable is rejected" {
   hide_writers()
   fire_while(() => {
-    touch_mode()
+    touch_mode_with_no_close()
     _ = tasks.sleep(3s)
     deny_mode(true)
   })
@@ -571,20 +435,11 @@ test "after a touch, a file that becomes unreadable is rejected" {
   expect warnings() == [`warn: rejected file=mode reason="access is denied"`]
 }
 
-// The fake would report a real write, and `save_unreported` leaves the file's time as it was.
-fn save_mode_by_link(text: Str) {
-  save_unreported("control/mode", text)
-  user = replace(edit Fs.user, 2000)
-  now = system.FileTime.of(Clock.now())
-  file_details.set_times("control/mode", now, now)
-  Fs.user = user
-}
-
 test "a touch doesn't hold up a save that's made while the file is unreadable" {
   hide_writers()
   fire_while(() => {
     deny_mode(true)
-    touch_mode()
+    touch_mode_with_no_close()
     _ = tasks.sleep(2s)
     save_mode_by_link("manual 20")
     deny_mode(false)
@@ -595,10 +450,10 @@ test "a touch doesn't hold up a save that's made while the file is unreadable" {
 
 test "a save that's touched before it can be applied looks unfinished, until the next one" {
   hide_writers()
-  fire_at(10, 150s, "control", () => {
+  fire_while(duration: 150s, () => {
     deny_mode(true)
     save_mode_by_link("manual 20")
-    touch_mode()
+    touch_mode_with_no_close()
     _ = tasks.sleep(2s)
     deny_mode(false)
     _ = tasks.sleep(4s)
@@ -611,22 +466,18 @@ test "a save that's touched before it can be applied looks unfinished, until the
 
 type Stir =
   | touch
-  | save_by_link(Whole)
-  | save_by_name(Whole)
-  | save_slowly(Whole, is_denied_meanwhile: Bool)
+  | save_by_link(NearbyPower)
+  | save_by_name(NearbyPower)
+  | save_slowly(NearbyPower, is_denied_meanwhile: Bool)
   | deny(Bool)
 
 type Stirs = List<Stir> where it.size <= 5
-
-fn last_mode_line() -> Text {
-  Log.lines.last_where(line => line.contains(" file=mode ")) else panic("it's read at the start")
-}
 
 test "whatever came before, another user's file is followed once it's whole and still" (
   stirs: Stirs,
 ) {
   hide_writers()
-  fire_at(10, 500s, "control", () => {
+  fire_while(duration: 500s, () => {
     var power = 10, in_force = 10, is_denied = false
     for stir in stirs {
       // No program could tell this touch from half of a save. The test above has that case.
@@ -639,20 +490,16 @@ test "whatever came before, another user's file is followed once it's whole and 
 
       deny_mode(is_denied)
       match stir {
-        :touch => touch_mode()
+        :touch => touch_mode_with_no_close()
         :save_by_link(_) => save_mode_by_link("manual {power}")
         :save_by_name(_) => rewrite("control/mode", "manual {power}")
         :save_slowly(_, is_denied_meanwhile) => {
-          file = io.open_to_write("control/mode")
-          file.resize(0)
-          file.add("manual 1")
-          for (is_hidden, pause) in [(false, 1s), (is_denied_meanwhile, 2s), (false, 3s)] {
-            deny_mode(is_hidden)
-            _ = tasks.sleep(pause)
-          }
-
-          file.add("{power - 10}")
-          file.close()
+          write_slowly("control/mode", halves: ("manual 1", "{power - 10}"), pause: 3s, () => {
+            _ = tasks.sleep(1s)
+            deny_mode(is_denied_meanwhile)
+            _ = tasks.sleep(2s)
+            deny_mode(false)
+          })
         }
         :deny(_) => {}
       }
@@ -689,9 +536,9 @@ test "with slow ticks, a touch neither holds up a later save nor starts its wait
   // The ticks come every 10s, and the touch at 13.5s.
   (pause, tick): (Duration, Int) = each((3s, 2), (6s, 3), (9s, 3))
   hide_writers()
-  fire_at(1, 40s, "control", () => {
+  fire_while(speed: 1, duration: 40s, () => {
     _ = tasks.sleep(10s)
-    touch_mode()
+    touch_mode_with_no_close()
     _ = tasks.sleep(pause)
     save_unreported("control/mode", "manual 0")
   })
@@ -741,15 +588,17 @@ test "a folder that can't be listed is still followed, until it's moved" {
 }
 
 type Place = above | folder | file
+
 type OwnersRights = Int where 0 <= it <= 7
-type Slips = List<(Place, OwnersRights, Whole)> where it.size <= 5
+
+type Slips = List<(Place, OwnersRights, NearbyPower)> where it.size <= 5
 
 test "whatever the permissions, the firing goes on, and follows a file just while it can be read" (
   slips: Slips,
 ) {
   io.make_folders("studio")
   io.rename("control", "studio/control")
-  fire_at(10, 200s, "studio/control", () => {
+  fire_while(folder: "studio/control", duration: 200s, () => {
     var rights = [7, 7, 6], power = 10, was_readable = true, rejections = 0
     for (place, changed_to, saved) in slips {
       rights[Int(place)] = changed_to
@@ -766,15 +615,6 @@ test "whatever the permissions, the firing goes on, and follows a file just whil
   })
 
   expect Log.lines.last() == "info: stopped time=0:03:20" and ticks_with("warn: waiting").is_empty()
-}
-
-// Sets the owner's rights to each Place, as root would.
-fn set_rights(rights: [Int]) {
-  Fs.ignores_modes = true
-  file_details.chmod("studio", rights[0] * 0o100)
-  file_details.chmod("studio/control", rights[1] * 0o100)
-  file_details.chmod("studio/control/mode", rights[2] * 0o100)
-  Fs.ignores_modes = false
 }
 
 test "a save isn't lost if its file is out of reach for just one of a tick's calls" {
@@ -806,7 +646,7 @@ test "the firing stops once its path doesn't lead to its folder, whichever part 
 
   moved: Path = each("studio", "studio/current", "studio/kilns", "studio/kilns/control")
   afterward = each("gone", "replaced")
-  expect fire_in("studio/current/control", () => {
+  expect fire_while(folder: "studio/current/control", () => {
     io.rename(moved, "aside")
     if afterward == "replaced" {
       if not io.exists("studio/kilns") { io.make_folders("studio/kilns") }
