@@ -10,21 +10,24 @@ fn with_files(setpoint: [u8], mode: Str, scene: fn()) {
   scenarios.run(main, autostart: false, files: files, scene)
 }
 
-// Fires a schedule in automatic mode, and returns the log's lines. The edit, if there is one, is
-// saved just after the tick at its time.
+// Fires a schedule, and returns the log's lines. The edit, if there is one, is saved just after the
+// tick at its time, and is followed at once by any `second_edit`.
 pub fn fire(
   steps: [u8],
   hours: Int,
   edit_made: (Duration, Str)? = none,
   mode: Str = "auto",
   edited_file: Str = "setpoint",
+  second_edit: Str? = none,
+  options: Str = "",
 ) -> List<Text> {
   var log = ""
   with_files(steps, mode, () => {
-    kiln = start_command("control --speed 10 --duration {hours}h")
+    kiln = start_command("control --speed 10 --duration {hours}h {options}")
     if edit_made is some((time, edited)) {
       wait((time + 5s) / 10, jumps: time.seconds())  // With too few jumps, it would miss ticks.
       write_file("control/{edited_file}", edited)
+      if second_edit is some(text) { write_file("control/{edited_file}", text) }
     }
 
     expect kiln.wait_for_exit(1h * hours) == 0
@@ -108,6 +111,13 @@ test "a missing folder or a wrong option is refused" with scenarios {
     ] {
       expect run_command("control {option}").exit_code == 2
     }
+  })
+}
+
+test "a file that's given as the folder is refused" with scenarios {
+  with_files("hold 1h", "auto", () => {
+    expect run_command("control/mode")
+      == CommandResult { exit_code: 1, stderr: "kiln: \"control/mode\": it isn't a folder\n" }
   })
 }
 

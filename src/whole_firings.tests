@@ -22,8 +22,8 @@ fn edited_in_hold_at(degrees: Int) -> List<Text> {
 }
 
 // Saves a mode just after the tick at 0:30:00, in a firing that's been held to 40%.
-fn capped_then(mode: Str) -> List<Text> {
-  fire("jump to 1000", 2, (30m, mode), mode: "auto up to 40", edited_file: "mode")
+fn capped_then(mode: Str, second_edit: Str? = none) -> List<Text> {
+  fire("jump to 1000", 2, (30m, mode), "auto up to 40", "mode", second_edit)
 }
 
 // The outputs of a firing that starts in automatic mode, and rises by the step to `cap`.
@@ -116,7 +116,35 @@ test "README.md's glaze firing reaches cone 6" with scenarios {
     == ["summary time=12:00:00 peak=1222.3 kwh=44.56 heatwork=1227.1 cone=6"]
 }
 
+test "the glaze firing reaches cone 6 with an odd tick and a small step" with scenarios {
+  log = fire(glaze, 12, options: "--tick 47 --max-step 2.5")
+  expect end_times(log) == "0:48:34 1:09:43 7:50:00 9:51:25 9:51:25"
+  expect end_of(log, 4) == "time=9:51:25 setpoint=1221.4 load=1222.0"
+  expect logged(log, "summary")
+    == ["summary time=12:00:40 peak=1223.7 kwh=45.85 heatwork=1234.9 cone=6"]
+}
+
 // ---- Edits within a firing
+
+test "a schedule of only holds goes back to one that changed, on the same ware" with scenarios {
+  log = fire("hold 10m\nhold 10m", 1, (15m, "hold 12m\nhold 10m"))
+  expect logged(log, "applied").last() == "applied file=setpoint steps=2 step=1"
+  expect logged(log, "finished").map(line => copy line.cut_text(" setpoint=").0) == [
+    "finished step=1 time=0:10:00",
+    "finished step=1 time=0:27:00",
+    "finished step=2 time=0:37:00",
+  ]
+
+  expect logged(log, "summary") == ["summary time=1:00:00 peak=20.0 kwh=0.00"]
+}
+
+test "a step that's added directly above the move under way is run" with scenarios {
+  ramp = "ramp to 400 at 300/h"
+  log = fire("jump to 100\n{ramp}", 2, (30m, "jump to 100\nhold 10m\n{ramp}"))
+  expect logged(log, "applied").last() == "applied file=setpoint steps=3 step=2"
+  expect end_of(log, 2) == "time=0:40:00 setpoint=249.9 load=249.4"
+  expect end_of(log, 3).starts_with("time=1:10:10 ")
+}
 
 test "a step that an edit skips isn't logged as finished" with scenarios {
   steps = "jump to 30\nramp to 60 at 60/h"
@@ -180,6 +208,20 @@ test "a new schedule in a cooling kiln is fired from step 1, on new ware" with s
     == ["summary time=12:00:00 peak=1067.7 kwh=30.73 heatwork=1068.9 cone=04"]
 }
 
+test "cooling off goes by the setpoint, however hot the load still is" with scenarios {
+  steps = "{glaze}\nhold 24h"
+  log = fire(steps, 11, (10h, steps.replace("at 100/h", "at 80/h")))
+  expect tick_at(log, "10:00:00").contains(" load=1153.9 ")
+  at = log.find_last_where(line => line.starts_with("applied")) else panic("the edit is applied")
+  expect log[at..at + 2] == [
+    "applied file=setpoint steps=6 step=1",
+    "summary time=10:00:00 peak=1222.3 kwh=44.56 heatwork=1226.9 cone=6",
+  ]
+
+  expect logged(log[at + 2..], "summary")
+    == ["summary time=1:00:00 peak=1153.9 kwh=0.00 heatwork=1119.5 cone=01"]
+}
+
 test "a last hold at 50 °C is cooling off, and one at 51 °C is still running" with scenarios {
   cooling = edited_in_hold_at(50)
   expect logged(cooling, "applied").last() == "applied file=setpoint steps=4 step=1"
@@ -193,6 +235,16 @@ test "a last hold at 50 °C is cooling off, and one at 51 °C is still running" 
 }
 
 // ---- Modes and caps
+
+test "with no gains, automatic mode keeps the manual power" with scenarios {
+  no_gains = "--kp 0 --ki 0 --kd 0"
+  log = fire("jump to 600", 1, (10m, "auto"), "manual 40", edited_file: "mode", options: no_gains)
+  for time in ["0:10:10", "1:00:00"] {
+    expect tick_at(log, time).ends_with(" output=40.00 integral=40.00")
+  }
+
+  expect logged(log, "summary") == ["summary time=1:00:00 peak=179.9 kwh=2.77"]
+}
 
 test "the power rises to the cap and stays there, and the load falls behind" with scenarios {
   log = fire("jump to 1000", 2, mode: "auto up to 40")
@@ -244,6 +296,14 @@ test "a wrong cap is rejected with its line, and the old cap stays" with scenari
   log = capped_then(mode)
   expect logged(log, "warn:")
     == ["warn: rejected file=mode line=1 text=\"{mode}\" reason=\"{reason}\""]
+  expect outputs(log) == rise_to(40, 720) and logged(log, "summary") == [summary_at_40]
+}
+
+test "of two saves in one tick only the last counts, even if it's a typo" with scenarios {
+  log = capped_then("auto up to 20", second_edit: "atuo")
+  expect logged(log, "warn:") is [only]
+    and only.starts_with(`warn: rejected file=mode line=1 text="atuo" `)
+  expect logged(log, "applied file=mode") == ["applied file=mode mode=auto cap=40.00"]
   expect outputs(log) == rise_to(40, 720) and logged(log, "summary") == [summary_at_40]
 }
 

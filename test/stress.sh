@@ -18,7 +18,12 @@ grep -q 'applied file=setpoint steps=200000 step=1' log
 "$PROGRAM" control --speed 10000 --duration 10s 2> log
 grep -q 'applied file=setpoint steps=1 step=1' log
 
-# So does this, whose last line has a Latin-1 byte.
+# One byte more is too large.
+echo >> control/setpoint
+"$PROGRAM" control --speed 10000 --duration 10s 2> log
+grep -q "rejected file=setpoint reason=\"it's too large\"" log
+
+# This has 10 MB too, and its last line has a Latin-1 byte.
 { head -c 9999990 /dev/zero | tr '\0' '\r'; printf '# 100 \260C\n'; } > control/setpoint
 "$PROGRAM" control --speed 10000 --duration 10s 2> log
 grep -q 'rejected file=setpoint line=9999991 .*UTF-8' log
