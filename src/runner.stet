@@ -74,10 +74,10 @@ fn run_tick(edit firing: Firing, saves: [Save]) {
 
 fn apply(edit firing: Firing, save: Save) {
   // The log says that a file was applied if it was. If not, it says why, and nothing has changed.
-  claim match save.contents {
-    :read(bytes) => Firing.apply(_, save.file, bytes) called
-    :unreadable(_) => journal.unreadable(save.file) called
-    :held_up => journal.waiting(save.file) called
+  claim match save.outcome {
+    :finished(:read(bytes)) => Firing.apply(_, save.file, bytes) called
+    :finished(:unreadable(_)) => journal.unreadable(save.file) called
+    :waiting => journal.waiting(save.file) called
   }
 
   claim after Firing.apply(_, file, _) returned _ { journal.applied(file) called }
@@ -92,8 +92,8 @@ fn apply(edit firing: Firing, save: Save) {
     journal.applied called and last Firing.apply returned some(ware) and identical(ware, logged)
   }
 
-  match save.contents {
-    :read(bytes) => {
+  match save.outcome {
+    :finished(:read(bytes)) => {
       unloaded = firing.apply(save.file, bytes) catch rejection {
         return journal.rejected(save.file, rejection)
       }
@@ -101,7 +101,7 @@ fn apply(edit firing: Firing, save: Save) {
       journal.applied(save.file, firing)
       if unloaded is some(ware) { journal.summary(ware) }
     }
-    :unreadable(error) => journal.unreadable(save.file, error)
-    :held_up => journal.waiting(save.file)
+    :finished(:unreadable(error)) => journal.unreadable(save.file, error)
+    :waiting => journal.waiting(save.file)
   }
 }
