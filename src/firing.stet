@@ -100,12 +100,8 @@ pub fn Firing.apply(edit self, file: ControlFile, contents: [u8]) -> Ware? {
   match file {
     :mode => @mode = mode_file.parse(contents)
     :setpoint => {
-      // Before its first valid file, a firing has no schedule that could have ended.
-      had_ended = @schedule.counts_as_ended() and not @schedule.steps.is_empty()
-      @schedule.replace_steps(setpoint_file.parse(contents))
-      if had_ended and @schedule.steps_done == 0 {
-        return replace(edit @ware, Ware.new(@kiln.readings().load))
-      }
+      starts_new_firing = @schedule.replace_steps(setpoint_file.parse(contents))
+      if starts_new_firing { return replace(edit @ware, Ware.new(@kiln.readings().load)) }
     }
   }
 

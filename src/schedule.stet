@@ -18,6 +18,13 @@ pub type Step =
   | hold(seconds: Size)
   | soak(seconds: Size, band: Band)
 
+fn Step.is_move(self) -> Bool {
+  match self {
+    :ramp(_, _) | :cone_ramp(_, _) | :jump(_) => true
+    :hold(_) | :soak(_, _) => false
+  }
+}
+
 // The setpoint is kept in 3600ths of a degree. In each second a ramp then moves by exactly its
 // hourly rate, so it never drifts.
 const parts_per_degree = 3600
@@ -52,10 +59,10 @@ fn Schedule.has_ended(self) -> Bool { @steps_done == @steps.size }
 const cool_degrees = 50
 
 // For the rules on edits and new firings, a schedule that's cooling off has ended too.
-pub fn Schedule.counts_as_ended(self) -> Bool {
+fn Schedule.counts_as_ended(self) -> Bool {
   claim result == (@has_ended() or @is_cooling_off())
 
-  last_move = @steps.find_last_where(step => step is not :hold(_) | :soak(_, _))
+  last_move = @steps.find_last_where(step => step.is_move())
   @has_ended() or (last_move is some(move) and move < @steps_done and @setpoint() <= cool_degrees)
 }
 
@@ -64,10 +71,14 @@ pub fn Schedule.step_number(self) -> Int? {
   if @has_ended() { none } else { @steps_done + 1 }
 }
 
-// Swaps in an edited schedule. README.md gives the rules for where the firing goes on from.
-pub fn Schedule.replace_steps(edit self, take steps: List<Step>) {
+// Swaps in an edited schedule, and returns whether that starts a new firing. README.md gives the
+// rules for where the firing goes on from.
+pub fn Schedule.replace_steps(edit self, take steps: List<Step>) -> Bool {
   claim @steps == old steps
   claim @level == old @level and @setpoint() == (old self).setpoint()
+
+  // It's a new firing just when a schedule that has ended or is cooling off goes back to step 1.
+  claim result == ((old self).counts_as_ended() and old @steps_done > 0 and @steps_done == 0)
 
   // The first of those rules that fits decides.
   claim if (old self).keeps_steps_before(old @steps_done, @steps) {
@@ -114,24 +125,49 @@ pub fn Schedule.replace_steps(edit self, take steps: List<Step>) {
   // Saving the same schedule again changes nothing.
   claim if old steps == old @steps { self == old self }
 
-  unchanged = shared_start(@steps, steps)
-  move = @current_move() else return @go_on_from(0, steps, 0)
-
   // The move has only one place in the new steps, which is its old one if nothing above it changed.
-  proof copies_are_in_order(steps, @steps[move])
-  prove if unchanged >= move { steps[..move] == @steps[..move] }
-
-  if @counts_as_ended() {
-    if unchanged < move {
-      // It's a new firing.
-      @seconds_held = 0
-      @steps_done = 0
+  proof {
+    if @current_move() is some(move) {
+      copies_are_in_order(steps, @steps[move])
+      prove if shared_start(@steps, steps) >= move { steps[..move] == @steps[..move] }
     }
-  } else if unchanged < @steps_done and find_again(@steps, move, steps) is some(moved) {
-    return @go_on_from(move, steps, moved)
   }
 
-  @go_on_from(0, steps, 0)
+  match @sequel_to_edit(steps) {
+    :same_firing(from, to) => {
+      @go_on_from(from, steps, to)
+      false
+    }
+    :new_firing => {
+      @seconds_held = 0
+      @steps_done = 0
+      @steps = steps
+      true
+    }
+  }
+}
+
+// What an edit leads to. A new firing starts at step 1. The same one compares the two schedules
+// from its old step `from`, which is now step `to`.
+type Sequel = new_firing | same_firing(from: Size, to: Size)
+
+// Picks the first of README.md's rules on edits that fits.
+fn Schedule.sequel_to_edit(self, edited: [Step]) -> Sequel {
+  // Rule 1: no finished step has changed. The first schedule of all always fits this one.
+  unchanged = shared_start(@steps, edited)
+  if unchanged >= @steps_done { return :same_firing(0, 0) }
+
+  if @counts_as_ended() {
+    // There are two ways back to step 1, and either starts a new firing. By rule 2, a step before
+    // the current move differs. By rule 4, the first step itself has changed.
+    if (@current_move() is some(move) and unchanged < move) or unchanged == 0 { return :new_firing }
+  } else if @current_move() is some(move) and find_again(@steps, move, edited) is some(moved) {
+    // Rule 3: the firing stays with its move.
+    return :same_firing(move, moved)
+  }
+
+  // Rule 4: it goes back to the first changed step.
+  :same_firing(0, 0)
 }
 
 // Swaps in steps where step `from` is now step `to`. The firing keeps its place, unless a step
@@ -158,8 +194,7 @@ fn counts_alike(step: Step?, edited: Step?) -> Bool {
   }
 }
 
-// A move is a jump, or either kind of ramp. The current one is under way, or else is the last that
-// was finished.
+// The move that's under way, or else the last that was finished.
 fn Schedule.current_move(self) -> Size? {
   claim if result is some(move) {
     move <= @steps_done and @steps.get(move) is some(:ramp(_, _) | :cone_ramp(_, _) | :jump(_))
@@ -171,7 +206,7 @@ fn Schedule.current_move(self) -> Size? {
     }
   }
 
-  @steps.first_items(@steps_done + 1).find_last_where(step => step is not :hold(_) | :soak(_, _))
+  @steps.first_items(@steps_done + 1).find_last_where(step => step.is_move())
 }
 
 // Where a step is in the edited schedule, if that has as many copies of it. The second of three

@@ -1,6 +1,6 @@
 fn started(steps: List<Step>) -> Schedule {
   var schedule = Schedule.new(20)
-  schedule.replace_steps(steps)
+  expect not schedule.replace_steps(steps)
   schedule
 }
 
@@ -41,14 +41,14 @@ test "a jump takes one second" {
 test "an edit to the ramp that's under way goes on from the setpoint" {
   var schedule = started(candling)
   _ = schedule.after(30m)
-  schedule.replace_steps([:ramp(200, 600)])
+  expect not schedule.replace_steps([:ramp(200, 600)])
   expect schedule.after(1m) == (60, 1)
 }
 
 test "an edit to the hold that's under way counts the time already held" {
   var schedule = started(candling)
   _ = schedule.after(80m)
-  schedule.replace_steps([:ramp(80, 60), :hold(2700)])
+  expect not schedule.replace_steps([:ramp(80, 60), :hold(2700)])
   expect schedule.after(24m) == (80, 2)
   expect schedule.after(1m) == (80, none)
 }
@@ -56,14 +56,14 @@ test "an edit to the hold that's under way counts the time already held" {
 test "an edit to a later step doesn't disturb this one" {
   var schedule = started(candling)
   _ = schedule.after(80m)
-  schedule.replace_steps([:ramp(80, 60), :hold(1800), :ramp(600, 60)])
+  expect not schedule.replace_steps([:ramp(80, 60), :hold(1800), :ramp(600, 60)])
   expect schedule.after(11m) == (81, 3)
 }
 
 test "an edit to a step that's done goes back to it, and later holds start over" {
   var schedule = started(candling)
   _ = schedule.after(80m)
-  schedule.replace_steps([:ramp(90, 60), :hold(1800)])
+  expect not schedule.replace_steps([:ramp(90, 60), :hold(1800)])
   expect schedule.after(5m) == (85, 1)
   expect schedule.after(34m) == (90, 2)
 }
@@ -71,16 +71,16 @@ test "an edit to a step that's done goes back to it, and later holds start over"
 test "a step that's added to a finished schedule runs" {
   var schedule = started(candling)
   _ = schedule.after(3h)
-  schedule.replace_steps(candling + [:ramp(100, 60)])
+  expect not schedule.replace_steps(candling + [:ramp(100, 60)])
   expect schedule.after(1m) == (51, 4)
 }
 
 test "a hold that's deleted while it's under way doesn't shorten one that's added later" {
   var schedule = started(candling)
   _ = schedule.after(80m)
-  schedule.replace_steps([:ramp(80, 60)])
+  expect not schedule.replace_steps([:ramp(80, 60)])
   expect schedule.after(1h) == (80, none)
-  schedule.replace_steps([:ramp(80, 60), :hold(600)])
+  expect not schedule.replace_steps([:ramp(80, 60), :hold(600)])
   expect schedule.after(599s) == (80, 2)
   expect schedule.after(1s) == (80, none)
 }
@@ -97,7 +97,7 @@ test "a soak counts the seconds within its band, edges included, and pauses outs
 test "a soak that's shortened to less than it has counted still ends in a second that counts" {
   var schedule = started([:soak(600, 5)])
   _ = schedule.after(5m)
-  schedule.replace_steps([:soak(60, 5)])
+  expect not schedule.replace_steps([:soak(60, 5)])
   expect schedule.after(1h, load: 26) == (20, 1)
   expect schedule.after(1s) == (20, none)
 }
@@ -105,7 +105,7 @@ test "a soak that's shortened to less than it has counted still ends in a second
 test "a soak keeps its time when a step above the last move is deleted" {
   var schedule = started([:hold(1), :jump(52), :soak(600, 5)])
   _ = schedule.after(302s, load: 50)
-  schedule.replace_steps([:jump(52), :soak(600, 5)])
+  expect not schedule.replace_steps([:jump(52), :soak(600, 5)])
   expect schedule.after(299s, load: 50) == (52, 2)
   expect schedule.after(1s, load: 50) == (52, none)
 }
@@ -124,7 +124,7 @@ test "a cone ramp whose cone is already reached moves for one second" {
 test "a cone ramp is a move, so an edit above it isn't run" {
   var schedule = started([:jump(500), :cone_ramp(:cone_06, 60)])
   _ = schedule.after(61s)
-  schedule.replace_steps([:jump(400), :soak(60, 5), :cone_ramp(:cone_06, 60)])
+  expect not schedule.replace_steps([:jump(400), :soak(60, 5), :cone_ramp(:cone_06, 60)])
   expect schedule.after(1m) == (502, 3)
 }
 
@@ -146,7 +146,7 @@ test "a schedule is cooling off with a move behind it, none ahead and a setpoint
 test "a new firing's first hold gets none of the time spent cooling off" {
   var schedule = started([:hold(600), :jump(20), :hold(3600)])
   _ = schedule.after(15m)
-  schedule.replace_steps([:hold(900), :jump(20), :hold(3600)])
+  expect schedule.replace_steps([:hold(900), :jump(20), :hold(3600)])
   expect schedule.after(899s) == (20, 1)
   expect schedule.after(1s) == (20, 2)
 }
