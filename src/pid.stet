@@ -47,7 +47,7 @@ pub fn Controller.new(tuning: Tuning, measured: Temperature) -> Controller {
 
 // Works out the output for one tick.
 pub fn Controller.update(edit self, mode: Mode, setpoint: Temperature, measured: Temperature) {
-  claim (@integral is not none) == (mode is :automatic(_))
+  // ---- The rules that must always hold. The power's range and its step are in the types above.
 
   // The switch to automatic is bumpless, even to a cap that's below the power.
   claim if mode is :automatic(_) and old @integral is none { @output == old @output }
@@ -58,29 +58,22 @@ pub fn Controller.update(edit self, mode: Mode, setpoint: Temperature, measured:
     @output == (if old @integral is none { old @output } else { old @output - @tuning.max_step })
   }
 
-  // The integral term is frozen while the output is at the limit that it pushes toward.
-  claim if old @integral is some(before) and @integral is some(after) {
-    if (@output == 100 and measured < setpoint) or (@output == 0 and measured > setpoint) {
-      after == before
+  // The integral term is frozen while the output is at the limit that it pushes toward. A cap is
+  // such a limit, so nothing winds up while the load falls behind.
+  claim if mode is :automatic(cap) and old @integral is not none {
+    if (measured < setpoint and @output >= (cap else 100))
+        or (measured > setpoint and @output == 0) {
+      @integral == old @integral
     }
   }
 
-  // A cap is a limit too, so nothing winds up while the load falls behind.
-  claim if mode is :automatic(some(cap)) and @output >= cap and measured < setpoint {
-    old @integral is none or @integral == old @integral
-  }
+  // ---- The exact law
 
-  // It never grows while the kiln is too hot, or shrinks while it's too cold.
-  claim if old @integral is some(before) and @integral is some(after) {
-    (after <= before or measured < setpoint) and (after >= before or measured > setpoint)
-  }
+  // There's an integral term just in automatic mode.
+  claim (@integral is not none) == (mode is :automatic(_))
 
-  // The switch doesn't wind it up either. It only starts above the manual power if the elements
-  // are on, and it takes just that much to keep them as they are.
-  claim if old @integral is none and @integral is some(after) {
-    after.units <= @output.units * 10_000
-      or (@output > 0 and (old self).demand(after, setpoint, measured) == @output.units)
-  }
+  // In either mode, the next tick's derivative term starts from this temperature.
+  claim @last_measured == measured
 
   // A manual power is reached as fast as the step allows, and is never overshot.
   claim if mode is :manual(power) {
@@ -89,17 +82,15 @@ pub fn Controller.update(edit self, mode: Mode, setpoint: Temperature, measured:
       or (@output > power and @output == old @output - @tuning.max_step)
   }
 
-  // In either mode, the next tick's derivative term starts from this temperature.
-  claim @last_measured == measured
-
   // At the switch, the integral term is the least that keeps the output level. If the kiln is too
   // hot for any to do that, it's the manual power.
   claim if old @integral is none and @integral is some(after) {
-    needed = @output.units * 10_000 - (old self).feedback(setpoint, measured)
+    manual_power = @output.units * millionths_per_hundredth
+    needed = manual_power - (old self).feedback(setpoint, measured)
     if @output == 0 or needed < 0 {
       after == 0
     } else {
-      after.units == (if needed <= full_term { needed } else { @output.units * 10_000 })
+      after.units == (if needed <= full_term { needed } else { manual_power })
     }
   }
 
@@ -110,8 +101,8 @@ pub fn Controller.update(edit self, mode: Mode, setpoint: Temperature, measured:
     @output.units == nearest(in_range, last - step, last + step)
   }
 
-  // The integral term is also frozen while the step holds the output back from that sum. When
-  // nothing holds the output back, the term adds up the error.
+  // The integral term is frozen while a limit or the step holds the output back from that sum.
+  // When nothing holds the output back, the term adds up the error.
   claim if old @integral is some(before) and @integral is some(after) {
     wanted = (old self).demand(before, setpoint, measured)
     if measured < setpoint and (@output.units < wanted or @output.units >= top_output(mode)) {
@@ -188,6 +179,9 @@ fn as_percent(term: Term) -> Percent { Percent.units(term.units / term_units_per
 const full_output = 10_000
 const full_term = 100_000_000
 
+// This converts between those units. It only happens to equal `full_output`.
+const millionths_per_hundredth = 10_000
+
 // The proportional and derivative terms together.
 spec fn Controller.feedback(self, setpoint: Temperature, measured: Temperature) -> Int {
   too_cold = setpoint.units - measured.units
@@ -202,7 +196,7 @@ spec fn Controller.demand(
   setpoint: Temperature,
   measured: Temperature,
 ) -> Int {
-  (@feedback(setpoint, measured) + integral.units) / 10_000
+  (@feedback(setpoint, measured) + integral.units) / millionths_per_hundredth
 }
 
 // The upper limit on the output, which is full power unless there's a cap.
