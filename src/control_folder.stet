@@ -6,7 +6,7 @@ import file_details
 import io
 import tasks
 import unix { Change, Watch, Watcher }
-import ./firing { ControlFile }
+import ./simulation { ControlFile }
 import ./watched_file { Contents, WatchedFile }
 
 pub data Save { file: ControlFile, outcome: Outcome }

@@ -16,7 +16,7 @@ pub table Problem | message: Str {
   bad_target      | "the temperature has to be a whole number from 0 to 1400"
   unknown_cone    | "the cone has to be from 022 to 01, or from 1 to 10"
   bad_rate        | "the rate has to be a whole number from 1 to 9999, and end in /h"
-  bad_hold        | "the time has to be whole seconds, with units as in 90s, 30m or 1h30m"
+  bad_time        | "the time has to be whole seconds, with units as in 90s, 30m or 1h30m"
   bad_band        | "the band has to be a whole number from 1 to 100, as in 'soak 15m within 2'"
   hold_band       | "only a soak takes 'within', as in 'soak 15m within 2'"
 }

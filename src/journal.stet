@@ -7,13 +7,13 @@ import system
 import tasks
 import ./cones
 import ./control_text { Rejection }
-import ./firing { ControlFile, Firing, Report }
+import ./simulation { ControlFile, Simulation, Report }
 import ./pid { Integral, Mode, Tuning }
 import ./schedule { Schedule }
 import ./units { Celsius, Joules, Percent }
 import ./ware { Ware }
 
-// The log is all that a firing makes, so the program ends if it can't be written. The usual log
+// The log is all that a simulation makes, so the program ends if it can't be written. The usual log
 // would drop the line. There's nowhere to say why, so only the exit code does.
 pub data WriteOrQuit {}
 
@@ -41,17 +41,17 @@ pub fn started(folder: Path, tuning: Tuning) {
   ])
 }
 
-pub fn applied(file: ControlFile, firing: Firing) {
+pub fn applied(file: ControlFile, simulation: Simulation) {
   var fields: List<(LogLine, LogLine)> = [("file", file_name(file))]
   match file {
     :setpoint => {
-      fields.push(("steps", "{firing.schedule.steps.size}"))
-      fields.push(("step", current_step(firing.schedule)))
+      fields.push(("steps", "{simulation.schedule.steps.size}"))
+      fields.push(("step", current_step(simulation.schedule)))
     }
     :mode => {
-      fields.push(("mode", mode_name(firing.mode)))
-      if firing.mode is :manual(power) { fields.push(("power", "{power}")) }
-      if firing.mode is :automatic(some(cap)) { fields.push(("cap", "{cap}")) }
+      fields.push(("mode", mode_name(simulation.mode)))
+      if simulation.mode is :manual(power) { fields.push(("power", "{power}")) }
+      if simulation.mode is :automatic(some(cap)) { fields.push(("cap", "{cap}")) }
     }
   }
 
@@ -79,20 +79,20 @@ pub fn waiting(file: ControlFile) {
   logging.warn("waiting", [("file", file_name(file)), ("reason", "{reason}")])
 }
 
-pub fn ticked(firing: Firing, report: Report) {
+pub fn ticked(simulation: Simulation, report: Report) {
   for step in report.finished {
     logging.info("finished", [
       ("step", "{step.number}"),
-      ("time", clock_time(firing.elapsed)),
+      ("time", clock_time(simulation.elapsed)),
       ("setpoint", degrees(step.setpoint)),
       ("load", degrees(report.readings.load)),
     ])
   }
 
   var fields: List<(LogLine, LogLine)> = [
-    ("time", clock_time(firing.elapsed)),
-    ("mode", mode_name(firing.mode)),
-    ("step", current_step(firing.schedule)),
+    ("time", clock_time(simulation.elapsed)),
+    ("mode", mode_name(simulation.mode)),
+    ("step", current_step(simulation.schedule)),
     ("setpoint", degrees(report.setpoint)),
     ("load", degrees(report.readings.load)),
     ("walls", degrees(report.readings.walls)),
@@ -101,7 +101,7 @@ pub fn ticked(firing: Firing, report: Report) {
   ]
 
   if report.integral is some(term) { fields.push(("integral", percent(term))) }
-  logging.info("tick", fields + cone_fields(firing.ware))
+  logging.info("tick", fields + cone_fields(simulation.ware))
 }
 
 pub fn summary(ware: Ware) {
@@ -114,8 +114,8 @@ pub fn summary(ware: Ware) {
   logging.info("summary", fields + cone_fields(ware))
 }
 
-pub fn stopped(firing: Firing) {
-  logging.info("stopped", [("time", clock_time(firing.elapsed))])
+pub fn stopped(simulation: Simulation) {
+  logging.info("stopped", [("time", clock_time(simulation.elapsed))])
 }
 
 fn file_name(file: ControlFile) -> LogLine {

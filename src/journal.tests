@@ -4,11 +4,11 @@ import ./kiln { Readings }
 with Log = FakeLog.new()
 
 fn logged_tick(report: Report) -> Text {
-  var firing = Firing.new(pid.default_tuning)
-  _ = firing.apply(:setpoint, "jump to 600\nhold 1h")
-  _ = firing.apply(:mode, if report.integral is none { "manual 0" } else { "auto" })
-  _ = firing.tick()
-  ticked(firing, report)
+  var simulation = Simulation.new(pid.default_tuning)
+  _ = simulation.apply(:setpoint, "jump to 600\nhold 1h")
+  _ = simulation.apply(:mode, if report.integral is none { "manual 0" } else { "auto" })
+  _ = simulation.tick()
+  ticked(simulation, report)
   Log.lines.last() else ""
 }
 
@@ -43,12 +43,12 @@ test "any tick's numbers read back from the log, to the nearest last digit" (rep
 }
 
 test "an applied schedule is logged with its size, and the step that the firing goes on from" {
-  var firing = Firing.new(pid.default_tuning)
-  _ = firing.apply(:setpoint, "jump to 600\nhold 1h")
-  _ = firing.tick()
+  var simulation = Simulation.new(pid.default_tuning)
+  _ = simulation.apply(:setpoint, "jump to 600\nhold 1h")
+  _ = simulation.tick()
   for steps in ["jump to 600\nhold 1h\njump to 20", "jump to 600"] {
-    _ = firing.apply(:setpoint, steps)
-    applied(:setpoint, firing)
+    _ = simulation.apply(:setpoint, steps)
+    applied(:setpoint, simulation)
   }
 
   expect Log.lines == [
@@ -58,10 +58,10 @@ test "an applied schedule is logged with its size, and the step that the firing 
 }
 
 test "an applied mode is logged with its cap, just if the file gave one" {
-  var firing = Firing.new(pid.default_tuning)
+  var simulation = Simulation.new(pid.default_tuning)
   for mode in ["auto up to 60", "auto", "auto up to 100", "manual 40"] {
-    _ = firing.apply(:mode, mode)
-    applied(:mode, firing)
+    _ = simulation.apply(:mode, mode)
+    applied(:mode, simulation)
   }
 
   expect Log.lines == [
@@ -74,7 +74,7 @@ test "an applied mode is logged with its cap, just if the file gave one" {
 
 test "a rejection is logged with its line's number and text" {
   line = control_text.Line { number: 137, text: "Hold 30" }
-  rejected(:setpoint, line.rejection(:bad_hold))
+  rejected(:setpoint, line.rejection(:bad_time))
   expect Log.lines == [
     `warn: rejected file=setpoint line=137 text="Hold 30" `
       + `reason="the time has to be whole seconds, with units as in 90s, 30m or 1h30m"`,

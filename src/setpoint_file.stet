@@ -26,7 +26,7 @@ fn parse_step(line: Line) -> Step {
     )
     ["jump", "to", target] => :jump(parse_degrees(target) else fail line.rejection(:bad_target))
     ["hold", ..] if words.has("within") => fail line.rejection(:hold_band)
-    ["hold", ..] => :hold(parse_seconds(words[1..].join(" ")) else fail line.rejection(:bad_hold))
+    ["hold", ..] => :hold(parse_seconds(words[1..].join(" ")) else fail line.rejection(:bad_time))
     ["soak", ..] => parse_soak(line, words[1..])
     else => fail line.rejection(:unknown_step)
   }
@@ -34,7 +34,7 @@ fn parse_step(line: Line) -> Step {
 
 fn parse_soak(line: Line, words: [Text]) -> Step {
   time_end = words.find("within") else words.size
-  seconds = parse_seconds(words[..time_end].join(" ")) else fail line.rejection(:bad_hold)
+  seconds = parse_seconds(words[..time_end].join(" ")) else fail line.rejection(:bad_time)
   match words[time_end..] {
     [] => :soak(seconds, usual_band)
     [_, band] => :soak(seconds, parse_band(band) else fail line.rejection(:bad_band))

@@ -62,19 +62,19 @@ test problem_with {
   "ramp to 600 at 10000/h"          => :bad_rate
   "ramp to 600 at 150"              => :bad_rate
   "ramp to 600 at 2/m"              => :bad_rate
-  "hold"                            => :bad_hold
-  "hold 30"                         => :bad_hold
-  "hold 30ms"                       => :bad_hold
-  "hold 30ns"                       => :bad_hold
-  "hold 1h30ns"                     => :bad_hold
-  "hold 0.5s"                       => :bad_hold
-  "hold -5m"                        => :bad_hold
-  "hold 99999999999999999999h"      => :bad_hold
+  "hold"                            => :bad_time
+  "hold 30"                         => :bad_time
+  "hold 30ms"                       => :bad_time
+  "hold 30ns"                       => :bad_time
+  "hold 1h30ns"                     => :bad_time
+  "hold 0.5s"                       => :bad_time
+  "hold -5m"                        => :bad_time
+  "hold 99999999999999999999h"      => :bad_time
   "hold 15m within 5"               => :hold_band
-  "soak"                            => :bad_hold
-  "soak 15"                         => :bad_hold
-  "soak 15ms"                       => :bad_hold
-  "soak within 5"                   => :bad_hold
+  "soak"                            => :bad_time
+  "soak 15"                         => :bad_time
+  "soak 15ms"                       => :bad_time
+  "soak within 5"                   => :bad_time
   "soak 15m within"                 => :bad_band
   "soak 15m within 0"               => :bad_band
   "soak 15m within 101"             => :bad_band
@@ -92,7 +92,7 @@ test "a hold with a slip in its unit is rejected, unless that makes another real
 ) {
   unit = each("{Char(slip)}", "{Char(slip)}s", "m{Char(slip)}", "h{Char(slip)}")
   if ["s", "m", "h", "hr", "d", "w", "y"].has(unit) { return }
-  expect problem_with(each("hold {count}{unit}", "hold 1h {count} {unit}")) == :bad_hold
+  expect problem_with(each("hold {count}{unit}", "hold 1h {count} {unit}")) == :bad_time
 }
 
 // The match has to cover every kind of step, so a new kind needs an example too.

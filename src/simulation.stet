@@ -1,5 +1,6 @@
-// The closed loop: a kiln, its controller, and the schedule and mode that are in force. It uses no
-// files and no clock.
+// The closed loop: a kiln, its controller, and the schedule and mode that are in force. It lasts as
+// long as the program, through any number of firings, and `ware` has the figures of the one that's
+// under way. It uses no files and no clock.
 must only panic explicitly
 
 import ./kiln { Kiln, Readings }
@@ -13,7 +14,7 @@ import ./ware { Ware }
 // The names of the cases are the names of the files.
 pub type ControlFile = setpoint | mode
 
-pub type Firing {
+pub type Simulation {
   pub readonly elapsed: Duration,
   pub readonly mode: Mode,
   pub readonly schedule: Schedule,
@@ -21,7 +22,7 @@ pub type Firing {
   controller: Controller,
   kiln: Kiln,
 }
-  // Nothing that happens to a firing moves the power by more than the step.
+  // Nothing that happens to a simulation moves the power by more than the step.
   claim every method {
     @controller.tuning == old @controller.tuning
       and (@controller.output - old @controller.output).abs() <= @controller.tuning.max_step
@@ -36,14 +37,14 @@ pub data Report {
   finished: List<Finished> = [],
 }
 
-// A firing starts cold, in manual mode with the power off, until its files say otherwise.
-pub fn Firing.new(tuning: Tuning) -> Firing {
+// A simulation starts cold, in manual mode with the power off, until its files say otherwise.
+pub fn Simulation.new(tuning: Tuning) -> Simulation {
   claim result.controller.tuning == tuning and result.controller.output == 0
   claim result.mode == :manual(0) and result.controller.integral is none
   claim result.controller == Controller.new(tuning, result.kiln.readings().load)
 
   cold = Kiln.new()
-  Firing {
+  Simulation {
     elapsed: 0s,
     mode: :manual(0),
     schedule: Schedule.new(kiln.room_celsius),
@@ -55,7 +56,7 @@ pub fn Firing.new(tuning: Tuning) -> Firing {
 
 // Puts a file's contents in force for the next tick, or fails with the reason not to. If that
 // starts a new firing, it returns the ware from the last one.
-pub fn Firing.apply(edit self, file: ControlFile, contents: [u8]) -> Ware? {
+pub fn Simulation.apply(edit self, file: ControlFile, contents: [u8]) -> Ware? {
   // A file that doesn't parse is rejected, and a rejected file changes nothing at all.
   claim if succeeds and file is :mode { @mode == mode_file.parse(contents) }
   claim if succeeds and file is :setpoint { @schedule.steps == setpoint_file.parse(contents) }
@@ -63,13 +64,13 @@ pub fn Firing.apply(edit self, file: ControlFile, contents: [u8]) -> Ware? {
 
   // A file that parses is never refused, and changes only what it's about.
   claim if file is :mode and mode_file.parse(contents) returns mode {
-    succeeds and identical(self, Firing { ..old self, mode })
+    succeeds and identical(self, Simulation { ..old self, mode })
   }
 
   claim if file is :setpoint and setpoint_file.parse(contents) returns steps {
     succeeds
       and @schedule.steps == steps
-      and identical(self, Firing { ..old self, schedule: @schedule, ware: @ware })
+      and identical(self, Simulation { ..old self, schedule: @schedule, ware: @ware })
   }
 
   // The ware is new just when an edit sends a schedule that has ended or is cooling off back to
@@ -92,7 +93,7 @@ pub fn Firing.apply(edit self, file: ControlFile, contents: [u8]) -> Ware? {
     @schedule.steps_done == 0 and @ware.heatwork == 0
   }
 
-  // The new steps go into the schedule that's running, so its rules on edits hold of the firing.
+  // The new steps go into the schedule that's running, so its rules on edits hold here too.
   claim if succeeds and file is :setpoint { Schedule.replace_steps.calls.size == 1 }
   claim before Schedule.replace_steps(running, _) { running == old @schedule }
   claim every Schedule.replace_steps(edited, _) returned _ { edited == @schedule }
@@ -110,7 +111,7 @@ pub fn Firing.apply(edit self, file: ControlFile, contents: [u8]) -> Ware? {
 
 // Lets one tick go by at the last output, and then chooses the next. The thermocouple that the
 // controller follows is in the load.
-pub fn Firing.tick(edit self) -> Report {
+pub fn Simulation.tick(edit self) -> Report {
   claim result.output == @controller.output and result.integral == @controller.integral
   claim result.readings == @kiln.readings() and result.setpoint == @schedule.setpoint()
   claim @mode == old @mode and (result.integral is not none) == (@mode is :automatic(_))
@@ -130,7 +131,7 @@ pub fn Firing.tick(edit self) -> Report {
   }
 
   // The controller runs once, on the mode that's in force and the numbers that are reported. So all
-  // of its claims hold of the firing.
+  // of its claims hold here too.
   claim Controller.update.calls.size == 1
   claim before Controller.update(controller) { controller == old @controller }
   claim every Controller.update(controller, mode, setpoint, measured) returned _ {
