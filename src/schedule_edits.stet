@@ -245,9 +245,9 @@ spec fn Schedule.has_same_future(self, other: Schedule) -> Bool {
 
 // Schedules with the same future give the same setpoint a second later, and so at every second, as
 // long as their kilns are the same. That takes `replace_steps`'s claim on edits above the current
-// move to every later setpoint. It's only here to be proved, so nothing calls it, and it's public
-// so that it isn't reported as unused.
-pub fn futures_stay_the_same(
+// move to every later setpoint. It's only here to be proved, so keep it though nothing calls it. It
+// can't be a `proof fn`, since it makes calls that edit.
+fn futures_stay_the_same(
   take one: Schedule,
   take other: Schedule,
   load: Temperature,
