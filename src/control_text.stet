@@ -24,28 +24,36 @@ pub table Problem | message: Str {
 // Why a file can't be used. `line` is none if the problem is with the whole file.
 pub data Rejection { problem: Problem, line: Line? = none }
 
-// A line that has an instruction, without its comment. One that isn't UTF-8 is kept whole.
+// A line as a rejection quotes it. That's its instruction, or all of it if it isn't UTF-8.
 pub data Line { number: Int, text: Text }
 
-pub fn Line.words(self) -> List<Text> { @text.words().map(word => word.lower_ascii()) }
-pub fn Line.rejection(self, problem: Problem) -> Rejection { Rejection { problem, line: self } }
+// What a line says, without its comment.
+pub data Instruction { line_number: Int, text: Text }
+
+pub fn Instruction.words(self) -> List<Text> { @text.words().map(word => word.lower_ascii()) }
+
+pub fn Instruction.rejection(self, problem: Problem) -> Rejection {
+  Rejection { problem, line: Line { number: @line_number, text: @text } }
+}
 
 const byte_order_mark = "\u{feff}"
 
-// Returns the lines that aren't blank or comments, and fails if there are none.
-pub fn instructions(contents: [u8]) -> List<Line> {
+// Leaves out blank lines and comments, and fails if there's nothing else.
+pub fn instructions(contents: [u8]) -> List<Instruction> {
   claim if succeeds { result.size > 0 }
 
   unmarked = contents.strip_prefix(byte_order_mark) else contents
   with_line_feeds = unmarked.replace("\r\n", "\n").replace("\r", "\n")
-  var lines = List<Line>(), number = 0
+  var found = List<Instruction>(), number = 0
   for bytes in with_line_feeds.split('\n') {
     number += 1
-    line = bytes.utf8() else fail Line { number, text: bytes.utf8_lossy() }.rejection(:not_utf8)
-    instruction = line.cut('#').0.trim()
-    if not instruction.is_empty() { lines.push(Line { number, text: instruction }) }
+    line = bytes.utf8()
+      else fail Rejection { problem: :not_utf8, line: Line { number, text: bytes.utf8_lossy() } }
+
+    text = line.cut('#').0.trim()
+    if not text.is_empty() { found.push(Instruction { line_number: number, text }) }
   }
 
-  if lines.is_empty() { fail Rejection { problem: :empty } }
-  lines
+  if found.is_empty() { fail Rejection { problem: :empty } }
+  found
 }

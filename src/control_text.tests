@@ -1,6 +1,8 @@
 test "comments and blank lines are left out, but still count as lines" {
-  expect instructions("# bisque\n\n  one two  # why\nthree")
-    == [Line { number: 3, text: "one two" }, Line { number: 4, text: "three" }]
+  expect instructions("# bisque\n\n  one two  # why\nthree") == [
+    Instruction { line_number: 3, text: "one two" },
+    Instruction { line_number: 4, text: "three" },
+  ]
 }
 
 test "a file from a Windows editor reads the same" {
@@ -9,11 +11,11 @@ test "a file from a Windows editor reads the same" {
 
 test "a comment ends at a carriage return, and doesn't hide the steps after it" {
   expect instructions("one  # why\rtwo\r")
-    == [Line { number: 1, text: "one" }, Line { number: 2, text: "two" }]
+    == [Instruction { line_number: 1, text: "one" }, Instruction { line_number: 2, text: "two" }]
 }
 
 test "words are in lower case, however they're spaced" {
-  expect Line { number: 1, text: "Manual \t 40" }.words() == ["manual", "40"]
+  expect Instruction { line_number: 1, text: "Manual \t 40" }.words() == ["manual", "40"]
 }
 
 test "a file with no instructions is rejected" {
@@ -29,13 +31,13 @@ table Ending | text: Str {
 }
 
 test "every line is found, however each of them ends" (lines: List<(Bool, Ending)>) {
-  var text = "", expected = List<Line>()
+  var text = "", expected = List<Instruction>()
   for index, (has_comment, ending) in lines {
     text.add("step {index}{if has_comment { " # why" } else { "" }}{ending.text}")
-    expected.push(Line { number: index + 1, text: "step {index}" })
+    expected.push(Instruction { line_number: index + 1, text: "step {index}" })
   }
 
-  expected.push(Line { number: lines.size + 1, text: "end" })
+  expected.push(Instruction { line_number: lines.size + 1, text: "end" })
   expect instructions("{text}end") == expected
 }
 

@@ -73,8 +73,8 @@ test "an applied mode is logged with its cap, just if the file gave one" {
 }
 
 test "a rejection is logged with its line's number and text" {
-  line = control_text.Line { number: 137, text: "Hold 30" }
-  rejected(:setpoint, line.rejection(:bad_time))
+  instruction = control_text.Instruction { line_number: 137, text: "Hold 30" }
+  rejected(:setpoint, instruction.rejection(:bad_time))
   expect Log.lines == [
     `warn: rejected file=setpoint line=137 text="Hold 30" `
       + `reason="the time has to be whole seconds, with units as in 90s, 30m or 1h30m"`,

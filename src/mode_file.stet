@@ -2,27 +2,27 @@
 // numbers are in percent.
 must only panic explicitly
 
-import ./control_text { Line }
+import ./control_text { Instruction }
 import ./pid { Mode }
 import ./units { Percent, Power }
 
 pub fn parse(contents: [u8]) -> Mode {
-  lines = control_text.instructions(contents)
-  mode = parse_line(lines[0])
-  if lines.get(1) is some(extra) { fail extra.rejection(:second_mode) }
+  instructions = control_text.instructions(contents)
+  mode = parse_mode(instructions[0])
+  if instructions.get(1) is some(extra) { fail extra.rejection(:second_mode) }
   mode
 }
 
-fn parse_line(line: Line) -> Mode {
-  match line.words() {
+fn parse_mode(instruction: Instruction) -> Mode {
+  match instruction.words() {
     ["auto"] | ["automatic"] => :automatic(none)
     ["auto" | "automatic", "up", "to", cap] => {
-      :automatic(some(parse_power(cap) else fail line.rejection(:bad_cap)))
+      :automatic(some(parse_power(cap) else fail instruction.rejection(:bad_cap)))
     }
-    ["auto" | "automatic", "up", "to", ..] => fail line.rejection(:bad_cap)
-    ["manual", power] => :manual(parse_power(power) else fail line.rejection(:bad_power))
-    ["manual", _, "up", "to", ..] => fail line.rejection(:manual_cap)
-    else => fail line.rejection(:unknown_mode)
+    ["auto" | "automatic", "up", "to", ..] => fail instruction.rejection(:bad_cap)
+    ["manual", power] => :manual(parse_power(power) else fail instruction.rejection(:bad_power))
+    ["manual", _, "up", "to", ..] => fail instruction.rejection(:manual_cap)
+    else => fail instruction.rejection(:unknown_mode)
   }
 }
 

@@ -1,4 +1,4 @@
-import ./control_text { Rejection }
+import ./control_text { Line, Rejection }
 
 test parse {
   "auto\n"                  => :automatic(none)
@@ -42,7 +42,7 @@ test "a cap that's missing, doubled or out of place is rejected" {
   )
 
   line = Line { number: 2, text: text.cut('#').0.trim() }
-  expect parse("\n{text}") fails Rejection(rejection) and rejection == line.rejection(problem)
+  expect parse("\n{text}") fails Rejection(rejection) and rejection == Rejection { problem, line }
 }
 
 test "a file with two modes is rejected at the second" {

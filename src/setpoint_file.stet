@@ -3,42 +3,44 @@ must only panic explicitly
 
 import time
 import ./cones { Cone }
-import ./control_text { Line }
+import ./control_text { Instruction }
 import ./schedule { Band, Degrees, DegreesPerHour, Step }
 
 const usual_band = 5
 
 pub fn parse(contents: [u8]) -> List<Step> {
-  control_text.instructions(contents).map(line => parse_step(line))
+  control_text.instructions(contents).map(instruction => parse_step(instruction))
 }
 
-fn parse_step(line: Line) -> Step {
-  words = line.words()
+fn parse_step(instruction: Instruction) -> Step {
+  words = instruction.words()
   match words {
-    ["ramp", "to", "cone", "at", _] => fail line.rejection(:unknown_cone)
+    ["ramp", "to", "cone", "at", _] => fail instruction.rejection(:unknown_cone)
     ["ramp", "to", target, "at", rate] => :ramp(
-      parse_degrees(target) else fail line.rejection(:bad_target),
-      parse_rate(rate) else fail line.rejection(:bad_rate),
+      parse_degrees(target) else fail instruction.rejection(:bad_target),
+      parse_rate(rate) else fail instruction.rejection(:bad_rate),
     )
     ["ramp", "to", "cone", cone, "at", rate] => :cone_ramp(
-      Cone.from_label(cone) else fail line.rejection(:unknown_cone),
-      parse_rate(rate) else fail line.rejection(:bad_rate),
+      Cone.from_label(cone) else fail instruction.rejection(:unknown_cone),
+      parse_rate(rate) else fail instruction.rejection(:bad_rate),
     )
-    ["jump", "to", target] => :jump(parse_degrees(target) else fail line.rejection(:bad_target))
-    ["hold", ..] if words.has("within") => fail line.rejection(:hold_band)
-    ["hold", ..] => :hold(parse_seconds(words[1..].join(" ")) else fail line.rejection(:bad_time))
-    ["soak", ..] => parse_soak(line, words[1..])
-    else => fail line.rejection(:unknown_step)
+    ["jump", "to", target] =>
+      :jump(parse_degrees(target) else fail instruction.rejection(:bad_target))
+    ["hold", ..] if words.has("within") => fail instruction.rejection(:hold_band)
+    ["hold", ..] =>
+      :hold(parse_seconds(words[1..].join(" ")) else fail instruction.rejection(:bad_time))
+    ["soak", ..] => parse_soak(instruction, words[1..])
+    else => fail instruction.rejection(:unknown_step)
   }
 }
 
-fn parse_soak(line: Line, words: [Text]) -> Step {
+fn parse_soak(instruction: Instruction, words: [Text]) -> Step {
   time_end = words.find("within") else words.size
-  seconds = parse_seconds(words[..time_end].join(" ")) else fail line.rejection(:bad_time)
+  seconds = parse_seconds(words[..time_end].join(" ")) else fail instruction.rejection(:bad_time)
   match words[time_end..] {
     [] => :soak(seconds, usual_band)
-    [_, band] => :soak(seconds, parse_band(band) else fail line.rejection(:bad_band))
-    else => fail line.rejection(:bad_band)
+    [_, band] => :soak(seconds, parse_band(band) else fail instruction.rejection(:bad_band))
+    else => fail instruction.rejection(:bad_band)
   }
 }
 

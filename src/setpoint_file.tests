@@ -1,4 +1,4 @@
-import ./control_text { Rejection }
+import ./control_text { Line, Rejection }
 
 test "each kind of step is read" {
   expect parse("# Bisque\nramp to 100 at 60/h\nHold 1h30m  # dry out\n\njump to 0\nhold 10 min\n")
