@@ -1,7 +1,62 @@
-# What the scripts that follow a running kiln's log have in common.
+# What the scripts have in common. The program is $PROGRAM, and it logs to the file `log`.
 
-# Waits until the log has a line that matches, after the last one that was waited for.
-seen=0
+# ---- Cases
+
+# Runs a function, with any arguments, in a new folder of its own. Afterward it ends the program,
+# $kiln, and any $holder of a lease, if they're still running.
+run_case() (
+  name=$* kiln= holder=
+  trap '[ $? = 0 ] || echo "failed: $name"; kill -KILL $kiln $holder 2> /dev/null || true' EXIT
+  cd "$(mktemp -d ./case.XXXXXX)"
+  "$@"
+)
+
+# Makes the folder `control`, with the setpoint file $1 and the mode file $2.
+make_control() {
+  mkdir control
+  echo "$1" > control/setpoint
+  echo "$2" > control/mode
+}
+
+# ---- Running the program
+
+# Runs a command that starts the program, in the background, and waits for its first tick.
+launch() {
+  : > log
+  seen=0
+  "$@" 2>> log &
+  kiln=$!
+  await 'info: tick'
+}
+
+# Launches a long firing. Any arguments are a command to run the program under.
+start() {
+  launch "$@" "$PROGRAM" control --speed 500 --duration 24h
+}
+
+expect_exit() {
+  code=0
+  wait "$kiln" || code=$?
+  kiln=
+  [ "$code" = "$1" ] || { echo "expected exit code $1, but got $code"; exit 1; }
+}
+
+stop() {
+  kill -TERM "$kiln"
+  expect_exit 143
+}
+
+# Expects the program to end over its folder, which it was given as $1.
+expect_folder_is_missed() {
+  await 'info: summary'
+  await "kiln: \"$1\": no such file or folder"
+  expect_exit 1
+}
+
+# ---- Reading the log
+
+# Waits up to 30 seconds for a line that matches, after the last one that was waited for. Its number
+# is left in $seen.
 await() {
   for _ in $(seq 600); do
     found=$(awk -v seen="$seen" -v wanted="$1" 'NR > seen && $0 ~ wanted { print NR; exit }' log)
@@ -27,20 +82,3 @@ expect_count() {
   count=$(grep -c -- "$2" log || true)
   [ "$count" = "$1" ] || { echo "expected '$2' $1 times, but got it $count times"; exit 1; }
 }
-
-# Any arguments are a command to run the program under.
-start() {
-  : > log
-  seen=0
-  "$@" "$PROGRAM" control --speed 500 --duration 24h 2>> log &
-  kiln=$!
-  await 'info: tick'
-}
-
-expect_exit() {
-  code=0
-  wait "$kiln" || code=$?
-  [ "$code" = "$1" ] || { echo "expected exit code $1, but got $code"; exit 1; }
-}
-
-trap 'kill -KILL "$kiln" 2> /dev/null || true' EXIT
