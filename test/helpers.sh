@@ -6,10 +6,16 @@
 # $kiln, and any $holder of a lease, if they're still running.
 run_case() (
   name=$* kiln= holder=
-  trap '[ $? = 0 ] || echo "failed: $name"; kill -KILL $kiln $holder 2> /dev/null || true' EXIT
+  trap '[ $? = 0 ] || echo "failed: $name"; end_processes' EXIT
   cd "$(mktemp -d ./case.XXXXXX)"
   "$@"
 )
+
+end_processes() {
+  for process in $kiln $holder; do
+    { kill -KILL "$process" && wait "$process"; } 2> /dev/null || true
+  done
+}
 
 # Makes the folder `control`, with the setpoint file $1 and the mode file $2.
 make_control() {
@@ -36,7 +42,7 @@ start() {
 
 expect_exit() {
   code=0
-  wait "$kiln" || code=$?
+  wait "$kiln" 2> /dev/null || code=$?
   kiln=
   [ "$code" = "$1" ] || { echo "expected exit code $1, but got $code"; exit 1; }
 }
@@ -81,4 +87,8 @@ expect_absent() {
 expect_count() {
   count=$(grep -c -- "$2" log || true)
   [ "$count" = "$1" ] || { echo "expected '$2' $1 times, but got it $count times"; exit 1; }
+}
+
+expect_present() {
+  grep -q -- "$1" log || { echo "expected '$1'"; exit 1; }
 }
